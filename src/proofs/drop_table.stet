@@ -1,0 +1,34 @@
+part of drop_table
+
+proof fn rows_rise(rows: [Row]) {
+  require is_usable(rows)
+  claim every j in 0..rows.size {
+    every i in 0..j {
+      rows[i].concentration < rows[j].concentration and rows[i].drop <= rows[j].drop
+    }
+  }
+}
+
+proof fn line_rises(low: Row, high: Row, weak: Ratio, strong: Ratio) {
+  require low.concentration < high.concentration, low.drop <= high.drop, weak.is_at_most(strong)
+  claim on_line(low, high, weak).is_at_most(on_line(low, high, strong))
+
+  start = whole(-low.concentration.units)
+  base = whole(low.drop.units)
+  rate = slope(low, high)
+  fraction.plus_keeps_order(weak, strong, start, start)
+  fraction.times_keeps_order(weak.plus(start), strong.plus(start), rate)
+  fraction.plus_keeps_order(
+    weak.plus(start).times(rate),
+    strong.plus(start).times(rate),
+    base,
+    base,
+  )
+}
+
+proof fn line_stays_between(low: Row, high: Row, concentration: Ratio) {
+  require low.concentration < high.concentration, low.drop <= high.drop
+  require is_between(low, high, concentration)
+  claim whole(low.drop.units).is_at_most(on_line(low, high, concentration))
+  claim on_line(low, high, concentration).is_at_most(whole(high.drop.units))
+}
