@@ -15,6 +15,12 @@ pub spec fn Ratio.times(self, other: Ratio) -> Ratio {
   Ratio { top: @top * other.top, bottom: @bottom * other.bottom }
 }
 
+pub spec fn Ratio.over(self, other: Ratio) -> Ratio {
+  require other.top > 0
+
+  Ratio { top: @top * other.bottom, bottom: @bottom * other.top }
+}
+
 pub spec fn Ratio.is_at_most(self, other: Ratio) -> Bool {
   @top * other.bottom <= other.top * @bottom
 }
@@ -50,6 +56,13 @@ pub fn Fraction.times(self, other: Fraction) -> Fraction {
   claim result.value() == @value().times(other.value())
 
   Fraction { top: @top.mul(other.top), bottom: @bottom.mul(other.bottom) }
+}
+
+pub fn Fraction.over(self, other: Fraction) -> Fraction {
+  proved require other.value().top > 0
+  claim result.value() == @value().over(other.value())
+
+  Fraction { top: @top.mul(other.bottom), bottom: @bottom.mul(other.top) }
 }
 
 pub fn Fraction.is_at_most(self, other: Fraction) -> Bool {
@@ -101,5 +114,6 @@ test "a product may outgrow an Int on the way" {
   expect square.times(Fraction(1, Int.max_value())).floor() == Int.max_value()
 }
 
+expect Fraction(7).over(Fraction(1, 3)).floor() == 21
 expect Fraction(7, 2).floor() == 3
 expect Fraction(-7, 2).floor() == -4

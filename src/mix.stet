@@ -1,0 +1,153 @@
+// A mix, and the freezing point of whatever part of its water is still liquid. Fractions here count
+// milligrams of water, nanograms of sugar or salt, and a table's millionths.
+import ./drop_table { DropTable, Millionths }
+import ./fraction { Fraction, Ratio, whole }
+
+pub type Grams = Decimal(3) where it >= 0, "can't be negative"
+pub type Celsius = Decimal(3)
+
+// The factor is the grams of ordinary sugar that a gram of this sugar acts like.
+pub data Sugar { grams: Grams, factor: Millionths }
+
+pub data Recipe { water: Grams, sugars: List<Sugar>, salt: Grams }
+  where water > 0, "a mix needs some water"
+
+pub type Ingredient = sugar | salt
+
+// Everything dissolved in the water that one table describes.
+pub type Solute {
+  pub readonly ingredient: Ingredient,
+  pub readonly nanograms: Fraction,
+  pub readonly drops: DropTable,
+}
+  claim @nanograms.value().top >= 0
+
+// A recipe that starts inside both of its tables.
+pub type Mix { pub readonly water: Grams, pub readonly sugar: Solute, pub readonly salt: Solute }
+  claim @spans(whole(@water.units))
+
+// The concentration is rounded down, and is none if it's too large to write.
+pub data StartsOutside {
+  ingredient: Ingredient,
+  concentration: Millionths?,
+  table_start: Millionths,
+  table_end: Millionths,
+}
+
+pub spec fn Solute.strength(self, liquid: Ratio) -> Ratio {
+  require liquid.top > 0
+
+  @nanograms.value().times(whole(100)).over(liquid)
+}
+
+// Whether both tables cover the mix when this much of its water is liquid.
+pub spec fn Mix.spans(self, liquid: Ratio) -> Bool {
+  liquid.top > 0
+    and @sugar.drops.spans(@sugar.strength(liquid))
+    and @salt.drops.spans(@salt.strength(liquid))
+}
+
+pub spec fn Mix.drop(self, liquid: Ratio) -> Ratio {
+  require liquid.top > 0
+
+  @sugar.drops.reading(@sugar.strength(liquid)).plus(@salt.drops.reading(@salt.strength(liquid)))
+}
+
+// Whether this much liquid is colder than its exact freezing point, so that more of it will freeze.
+pub spec fn Mix.is_supercooled(self, liquid: Ratio, temperature: Celsius) -> Bool {
+  require liquid.top > 0
+
+  not whole(-1000 * temperature.units).is_at_most(@drop(liquid))
+}
+
+pub spec fn sugar_equivalent(sugars: [Sugar]) -> Ratio {
+  claim result.top >= 0
+
+  whole(sugars.sum(sugar => sugar.grams.units * sugar.factor.units))
+}
+
+fn weigh_sugars(sugars: [Sugar]) -> Fraction {
+  claim result.value() == sugar_equivalent(sugars)
+
+  var total = Fraction(0)
+  for at, sugar in sugars {
+    invariant total.value() == sugar_equivalent(sugars[..at])
+
+    total = total.plus(Fraction(sugar.grams.units).times(Fraction(sugar.factor.units)))
+  }
+
+  total
+}
+
+fn Solute.concentration(self, liquid: Fraction) -> Fraction {
+  proved require liquid.value().top > 0
+  claim result.value() == @strength(liquid.value())
+
+  @nanograms.times(Fraction(100)).over(liquid)
+}
+
+fn Solute.check_start(self, water: Grams) {
+  proved require water > 0
+  claim succeeds == @drops.spans(@strength(whole(water.units)))
+
+  concentration = @concentration(Fraction(water.units))
+  if not @drops.covers(concentration) {
+    fail StartsOutside {
+      ingredient: @ingredient,
+      concentration: concentration.floor().map(units => Millionths.units(units)),
+      table_start: @drops.start(),
+      table_end: @drops.end(),
+    }
+  }
+}
+
+pub fn Mix.new(recipe: Recipe, sugar_table: DropTable, salt_table: DropTable) -> Mix {
+  spec water = whole(recipe.water.units)
+  spec sugar_weight = sugar_equivalent(recipe.sugars)
+  spec salt_weight = whole(recipe.salt.units * 1_000_000)
+  claim succeeds
+    == (sugar_table.spans(sugar_weight.times(whole(100)).over(water))
+      and salt_table.spans(salt_weight.times(whole(100)).over(water)))
+  claim if succeeds {
+    result.water == recipe.water
+      and result.sugar.nanograms.value() == sugar_weight
+      and result.sugar.drops == sugar_table
+      and result.salt.nanograms.value() == salt_weight
+      and result.salt.drops == salt_table
+  }
+
+  sugar = Solute { ingredient: :sugar, nanograms: weigh_sugars(recipe.sugars), drops: sugar_table }
+  salt_nanograms = Fraction(recipe.salt.units).times(Fraction(1_000_000))
+  salt = Solute { ingredient: :salt, nanograms: salt_nanograms, drops: salt_table }
+  sugar.check_start(recipe.water)
+  salt.check_start(recipe.water)
+  Mix { water: recipe.water, sugar, salt }
+}
+
+// Rounds toward warmer, so that comparing a temperature with the result is exact.
+pub fn Mix.freezing_point(self, liquid: Fraction) -> Celsius {
+  proved require @spans(liquid.value())
+  claim every temperature: Celsius {
+    (temperature < result) == @is_supercooled(liquid.value(), temperature)
+  }
+
+  sugar_drop = @sugar.drops.drop_at(@sugar.concentration(liquid))
+  salt_drop = @salt.drops.drop_at(@salt.concentration(liquid))
+  thousandths = sugar_drop.plus(salt_drop).times(Fraction(1, 1000)).floor()
+    else panic("two drops from the tables fit in a temperature")
+  proof rounding_is_exact(@drop(liquid.value()))
+  Celsius.units(-thousandths)
+}
+
+proof fn rounding_is_exact(drop: Ratio) {
+  spec thousandths = drop.times(Ratio { top: 1, bottom: 1000 }).floor()
+  claim every n: Int { (-n <= thousandths) == whole(-1000 * n).is_at_most(drop) }
+}
+
+pub fn Mix.initial_freezing_point(self) -> Celsius {
+  claim every temperature: Celsius {
+    (temperature < result) == @is_supercooled(whole(@water.units), temperature)
+  }
+
+  @freezing_point(Fraction(@water.units))
+}
