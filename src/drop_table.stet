@@ -42,8 +42,14 @@ pub fn DropTable.start(self) -> Millionths { @rows[0].concentration }
 
 pub fn DropTable.end(self) -> Millionths { @rows[@rows.size - 1].concentration }
 
+pub spec fn DropTable.last_row(self) -> Row {
+  claim result.concentration > 0
+
+  @rows[@rows.size - 1]
+}
+
 pub spec fn DropTable.spans(self, concentration: Ratio) -> Bool {
-  is_between(@rows[0], @rows[@rows.size - 1], concentration)
+  is_between(@rows[0], @last_row(), concentration)
 }
 
 pub spec fn is_between(low: Row, high: Row, concentration: Ratio) -> Bool {

@@ -3,6 +3,8 @@
 import ./drop_table { DropTable, Millionths }
 import ./fraction { Fraction, Ratio, whole }
 
+part table_end
+
 pub type Grams = Decimal(3) where it >= 0, "can't be negative"
 pub type Celsius = Decimal(3)
 

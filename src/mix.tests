@@ -30,3 +30,16 @@ test "no row is assumed before a table's first" {
     ..,
   }
 }
+
+test "the table that ends first sets the coldest temperature" {
+  expect mix_of(600, 150, 3).table_end()
+    == TableEnd { ingredient: :sugar, concentration: 200, coldest: -18.4 }
+  expect mix_of(600, 150, 15).table_end()
+    == TableEnd { ingredient: :salt, concentration: 10, coldest: -13 }
+}
+
+test "a table's end is exact even between two milligrams of liquid" {
+  expect mix_of(600, 0.001, 0).table_end()?.coldest == -16
+}
+
+expect mix_of(600, 0, 0).table_end() is none

@@ -1,0 +1,105 @@
+// How far a mix can freeze before it runs off the end of a table.
+part of mix
+
+// The table that ends first, its last concentration, and the coldest temperature that it reaches.
+pub data TableEnd { ingredient: Ingredient, concentration: Millionths, coldest: Celsius }
+
+// The liquid that's left when this solute reaches its table's last row. It's 0 if there's no
+// solute.
+pub spec fn Solute.least_liquid(self) -> Ratio {
+  @nanograms.value().times(whole(100)).over(whole(@drops.last_row().concentration.units))
+}
+
+pub spec fn Mix.first_to_end(self) -> Solute {
+  if @salt.least_liquid().is_at_most(@sugar.least_liquid()) { @sugar } else { @salt }
+}
+
+pub spec fn Mix.least_liquid(self) -> Ratio { @first_to_end().least_liquid() }
+
+pub spec fn Mix.is_plain_water(self) -> Bool {
+  @sugar.nanograms.value().top == 0 and @salt.nanograms.value().top == 0
+}
+
+// Whether the liquid would still be freezing at this temperature when a table runs out.
+pub spec fn Mix.is_past_tables(self, temperature: Celsius) -> Bool {
+  @least_liquid().top > 0 and @is_supercooled(@least_liquid(), temperature)
+}
+
+fn Solute.liquid_at_end(self) -> Fraction {
+  claim result.value() == @least_liquid()
+
+  @nanograms.times(Fraction(100)).over(Fraction(@drops.end().units))
+}
+
+// Returns none for plain water, which freezing doesn't concentrate.
+pub fn Mix.table_end(self) -> TableEnd? {
+  claim (result is none) == @is_plain_water()
+  claim every temperature: Celsius {
+    (result is some(end) and temperature < end.coldest) == @is_past_tables(temperature)
+  }
+
+  is_sugar_first = @salt.liquid_at_end().is_at_most(@sugar.liquid_at_end())
+  first = if is_sugar_first { @sugar } else { @salt }
+  liquid = first.liquid_at_end()
+  proof tables_reach_least_liquid(self)
+  if liquid.is_at_most(Fraction(0)) { return none }
+
+  TableEnd {
+    ingredient: first.ingredient,
+    concentration: first.drops.end(),
+    coldest: @freezing_point(liquid),
+  }
+}
+
+// The tables cover the least liquid, and nothing less.
+pub proof fn tables_reach_least_liquid(mix: Mix) {
+  spec least = mix.least_liquid()
+  claim (least.top == 0) == mix.is_plain_water()
+  claim if least.top > 0 {
+    mix.spans(least) and least.is_at_most(whole(mix.water.units))
+  }
+
+  claim every liquid: Ratio {
+    if mix.spans(liquid) { least.is_at_most(liquid) }
+  }
+
+  water = whole(mix.water.units)
+  prove every liquid: Ratio {
+    if mix.spans(liquid) { least.is_at_most(liquid) }
+  } by {
+    end_is_least_liquid(mix.sugar, liquid)
+    end_is_least_liquid(mix.salt, liquid)
+  }
+
+  if least.top > 0 {
+    prove least.is_at_most(water)
+    end_is_least_liquid(mix.sugar, least)
+    end_is_least_liquid(mix.salt, least)
+    freezing_stays_past_start(mix.sugar, least, water)
+    freezing_stays_past_start(mix.salt, least, water)
+  }
+}
+
+proof fn end_is_least_liquid(solute: Solute, liquid: Ratio) {
+  require liquid.top > 0
+  claim solute.least_liquid().is_at_most(liquid)
+    == solute.strength(liquid).is_at_most(whole(solute.drops.last_row().concentration.units))
+}
+
+proof fn less_liquid_is_stronger(solute: Solute, less: Ratio, more: Ratio) {
+  require less.top > 0, less.is_at_most(more)
+  claim more.top > 0 and solute.strength(more).is_at_most(solute.strength(less))
+}
+
+proof fn freezing_stays_past_start(solute: Solute, less: Ratio, more: Ratio) {
+  require less.top > 0,
+    more.top > 0,
+    less.is_at_most(more),
+    solute.drops.spans(solute.strength(more))
+
+  spec start = whole(solute.drops.rows[0].concentration.units)
+  claim start.is_at_most(solute.strength(less))
+
+  less_liquid_is_stronger(solute, less, more)
+  fraction.order_is_transitive(start, solute.strength(more), solute.strength(less))
+}
