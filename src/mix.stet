@@ -3,7 +3,7 @@
 import ./drop_table { DropTable, Millionths }
 import ./fraction { Fraction, Ratio, whole }
 
-part table_end
+part table_end, proofs/mix
 
 pub type Grams = Decimal(3) where it >= 0, "can't be negative"
 pub type Celsius = Decimal(3)
@@ -42,6 +42,12 @@ pub spec fn Solute.strength(self, liquid: Ratio) -> Ratio {
   @nanograms.value().times(whole(100)).over(liquid)
 }
 
+pub spec fn Solute.drop(self, liquid: Ratio) -> Ratio {
+  require liquid.top > 0
+
+  @drops.reading(@strength(liquid))
+}
+
 // Whether both tables cover the mix when this much of its water is liquid.
 pub spec fn Mix.spans(self, liquid: Ratio) -> Bool {
   liquid.top > 0
@@ -52,7 +58,7 @@ pub spec fn Mix.spans(self, liquid: Ratio) -> Bool {
 pub spec fn Mix.drop(self, liquid: Ratio) -> Ratio {
   require liquid.top > 0
 
-  @sugar.drops.reading(@sugar.strength(liquid)).plus(@salt.drops.reading(@salt.strength(liquid)))
+  @sugar.drop(liquid).plus(@salt.drop(liquid))
 }
 
 // Whether this much liquid is colder than its exact freezing point, so that more of it will freeze.
@@ -126,6 +132,14 @@ pub fn Mix.new(recipe: Recipe, sugar_table: DropTable, salt_table: DropTable) ->
   Mix { water: recipe.water, sugar, salt }
 }
 
+pub fn Mix.covers(self, liquid: Fraction) -> Bool {
+  proved require liquid.value().top > 0
+  claim result == @spans(liquid.value())
+
+  @sugar.drops.covers(@sugar.concentration(liquid))
+    and @salt.drops.covers(@salt.concentration(liquid))
+}
+
 // Rounds toward warmer, so that comparing a temperature with the result is exact.
 pub fn Mix.freezing_point(self, liquid: Fraction) -> Celsius {
   proved require @spans(liquid.value())
@@ -152,4 +166,28 @@ pub fn Mix.initial_freezing_point(self) -> Celsius {
   }
 
   @freezing_point(Fraction(@water.units))
+}
+
+// As water freezes out, the freezing point of what's left never rises.
+pub proof fn more_liquid_drops_less(mix: Mix, less: Ratio, more: Ratio) {
+  require mix.spans(less), less.is_at_most(more), more.is_at_most(whole(mix.water.units))
+  claim mix.spans(more) and mix.drop(more).is_at_most(mix.drop(less))
+  claim every temperature: Celsius {
+    if mix.is_supercooled(less, temperature) { mix.is_supercooled(more, temperature) }
+  }
+
+  water = whole(mix.water.units)
+  solute_drops_less(mix.sugar, less, more, water)
+  solute_drops_less(mix.salt, less, more, water)
+  fraction.plus_keeps_order(
+    mix.sugar.drop(more),
+    mix.sugar.drop(less),
+    mix.salt.drop(more),
+    mix.salt.drop(less),
+  )
+  prove every temperature: Celsius {
+    if not mix.is_supercooled(more, temperature) { not mix.is_supercooled(less, temperature) }
+  } by {
+    fraction.order_is_transitive(whole(-1000 * temperature.units), mix.drop(more), mix.drop(less))
+  }
 }

@@ -79,27 +79,3 @@ pub proof fn tables_reach_least_liquid(mix: Mix) {
     freezing_stays_past_start(mix.salt, least, water)
   }
 }
-
-proof fn end_is_least_liquid(solute: Solute, liquid: Ratio) {
-  require liquid.top > 0
-  claim solute.least_liquid().is_at_most(liquid)
-    == solute.strength(liquid).is_at_most(whole(solute.drops.last_row().concentration.units))
-}
-
-proof fn less_liquid_is_stronger(solute: Solute, less: Ratio, more: Ratio) {
-  require less.top > 0, less.is_at_most(more)
-  claim more.top > 0 and solute.strength(more).is_at_most(solute.strength(less))
-}
-
-proof fn freezing_stays_past_start(solute: Solute, less: Ratio, more: Ratio) {
-  require less.top > 0,
-    more.top > 0,
-    less.is_at_most(more),
-    solute.drops.spans(solute.strength(more))
-
-  spec start = whole(solute.drops.rows[0].concentration.units)
-  claim start.is_at_most(solute.strength(less))
-
-  less_liquid_is_stronger(solute, less, more)
-  fraction.order_is_transitive(start, solute.strength(more), solute.strength(less))
-}

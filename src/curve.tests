@@ -1,0 +1,45 @@
+import ./samples { mix_of, recipe_of, salt_table, table_of }
+
+fn ice_at(sample: Mix, temperature: Celsius) -> Grams? {
+  if point_at(sample, temperature) is :settled(ice, _) { ice } else { none }
+}
+
+test "water freezes until the two drops add up to the temperature" {
+  // With 150 g of liquid, the sugar gives 7 degrees and the salt 1.2.
+  expect point_at(mix_of(600, 150, 3), -8.2) == :settled(ice: 450, liquid: 150)
+  expect point_at(mix_of(600, 150, 3), -3.6) == :settled(ice: 300, liquid: 300)
+}
+
+test "ice is rounded to the nearest milligram" {
+  expect ice_at(mix_of(600, 100, 0), -1.8) == 266.667
+  expect ice_at(mix_of(600, 100, 0), -2.25) == 333.333
+}
+
+test "ice begins just below the initial freezing point" {
+  expect ice_at(mix_of(600, 150, 0), each(20, 0, -1.499, -1.5)) == 0
+  expect ice_at(mix_of(600, 150, 0), -1.501) == 0.4
+}
+
+test "a table's last row is answered, and anything colder is refused" {
+  expect ice_at(mix_of(600, 150, 0), -16) == 525
+  expect point_at(mix_of(600, 150, 0), -16.001) is :past_table(TableEnd { ingredient: :sugar, .. })
+  expect point_at(mix_of(600, 150, 15), -13.001) is :past_table(TableEnd { ingredient: :salt, .. })
+}
+
+test "a flat stretch of a table gives the least ice" {
+  flat = table_of([(0, 0), (10, 1), (50, 1), (100, 5)])
+  sample = Mix(recipe_of(200, 10, 0), flat, salt_table())
+  expect ice_at(sample, -1) == 100
+  expect ice_at(sample, -1.001) == 180.005
+}
+
+test "plain water is all ice below zero" {
+  expect ice_at(mix_of(600, 0, 0), 0) == 0
+  expect ice_at(mix_of(600, 0, 0), each(-0.001, -40)) == 600
+}
+
+test "the largest amounts don't overflow" {
+  most = Grams.units(Int.max_value())
+  expect ice_at(mix_of(most, 0, 0), Celsius.units(Int.min_value())) == most
+  expect ice_at(mix_of(most, most, 0), -16) == Grams.units(Int.max_value() / 2)
+}
