@@ -57,16 +57,76 @@ fn find_ice(mix: Mix, temperature: Celsius) -> Grams {
   Grams.units(least)
 }
 
-pub fn point_at(mix: Mix, temperature: Celsius) -> Point {
-  claim (result is :past_table(_)) == mix.is_past_tables(temperature)
-  claim if result is :settled(ice, liquid) { ice + liquid == mix.water }
-  claim if result is :settled(ice, _) {
-    every nth in 1..=mix.water.units { is_ice(mix, nth, temperature) == (nth <= ice.units) }
+pub spec fn is_answer(mix: Mix, temperature: Celsius, point: Point) -> Bool {
+  match point {
+    :past_table(_) => mix.is_past_tables(temperature)
+    :settled(ice, _) => not mix.is_past_tables(temperature)
+      and ice <= mix.water
+      and every nth in 1..=mix.water.units { is_ice(mix, nth, temperature) == (nth <= ice.units) }
   }
+}
+
+pub fn point_at(mix: Mix, temperature: Celsius) -> Point {
+  claim is_answer(mix, temperature, result)
+  claim if result is :settled(ice, liquid) { ice + liquid == mix.water }
 
   if mix.table_end() is some(end) and temperature < end.coldest { return :past_table(end) }
   ice = find_ice(mix, temperature)
   :settled(ice: ice, liquid: mix.water - ice)
+}
+
+// Colder never means less ice, and never brings back a temperature that was refused.
+pub proof fn colder_is_never_less_ice(
+  mix: Mix,
+  warm: Celsius,
+  cold: Celsius,
+  at_warm: Point,
+  at_cold: Point,
+) {
+  require cold <= warm, is_answer(mix, warm, at_warm), is_answer(mix, cold, at_cold)
+  claim if at_warm is :settled(before, _) and at_cold is :settled(after, _) { before <= after }
+  claim if at_warm is :past_table(_) { at_cold is :past_table(_) }
+
+  if at_warm is :settled(before, _) and before > 0 {
+    prove is_ice(mix, before.units, warm)
+    prove is_ice(mix, before.units, cold)
+  }
+}
+
+// At the initial freezing point and above it, the answer is always that there's no ice.
+pub proof fn no_ice_until_freezing_point(mix: Mix, temperature: Celsius, point: Point) {
+  spec water = whole(mix.water.units)
+
+  require not mix.is_supercooled(water, temperature), is_answer(mix, temperature, point)
+
+  claim point is :settled(ice, _) and ice == 0
+
+  tables_reach_least_liquid(mix)
+  if not mix.is_plain_water() { more_liquid_drops_less(mix, mix.least_liquid(), water) }
+  first = halfway_through(mix, 1)
+  if mix.spans(first) { more_liquid_drops_less(mix, first, water) }
+  prove not is_ice(mix, 1, temperature)
+}
+
+// A temperature is refused only if the mix would still be freezing wherever the tables cover it.
+pub proof fn refusal_is_needed(mix: Mix, temperature: Celsius, point: Point, liquid: Ratio) {
+  require is_answer(mix, temperature, point), point is :past_table(_)
+  require mix.spans(liquid), liquid.is_at_most(whole(mix.water.units))
+  claim not mix.is_plain_water() and mix.is_supercooled(liquid, temperature)
+
+  tables_reach_least_liquid(mix)
+  more_liquid_drops_less(mix, mix.least_liquid(), liquid)
+}
+
+// A temperature is answered only if freezing stops inside the tables, or the mix is plain water.
+pub proof fn answer_is_inside_tables(mix: Mix, temperature: Celsius, point: Point) {
+  spec least = mix.least_liquid()
+
+  require is_answer(mix, temperature, point), point is :settled(_, _), not mix.is_plain_water()
+
+  claim mix.spans(least) and not mix.is_supercooled(least, temperature)
+
+  tables_reach_least_liquid(mix)
 }
 
 proof fn freezes_in_order(mix: Mix, earlier: Int, later: Int, temperature: Celsius) {
