@@ -6,6 +6,8 @@ part proofs/drop_table
 
 pub type Millionths = Decimal(6) where it >= 0, "can't be negative"
 
+pub fn short(number: Millionths) -> Text { number.text().without_trailing_zeros() }
+
 // The concentration is in grams per 100 g of water, and the drop is in degrees Celsius.
 pub data Row { concentration: Millionths, drop: Millionths }
 
