@@ -14,7 +14,10 @@ pub data Sugar { grams: Grams, factor: Millionths }
 pub data Recipe { water: Grams, sugars: List<Sugar>, salt: Grams }
   where water > 0, "a mix needs some water"
 
-pub type Ingredient = sugar | salt
+pub table Ingredient | measure: Str {
+  sugar              | "sugar equivalent"
+  salt               | "salt"
+}
 
 // Everything dissolved in the water that one table describes.
 pub type Solute {

@@ -1,0 +1,39 @@
+// The words and the table that the user reads.
+import unicode
+import ./curve { Point }
+import ./drop_table { short }
+import ./mix { Celsius, Grams, Mix, StartsOutside, TableEnd }
+
+type Percent = Decimal(2)
+
+pub data Sample { temperature: Celsius, point: Point }
+
+pub fn curve_text(mix: Mix, samples: [Sample]) -> Text {
+  var rows: List<List<Text>> = [["Temperature (°C)", "Ice (g)", "Liquid (g)", "Frozen (%)"]]
+  for sample in samples { rows.push(cells(sample, mix.water)) }
+  body = unicode.format_table(rows, [:right, :right, :right, :right])
+  "Initial freezing point: {mix.initial_freezing_point()} °C\n\n{body}"
+}
+
+fn cells(sample: Sample, water: Grams) -> List<Text> {
+  match sample.point {
+    :settled(ice, liquid) => ["{sample.temperature}", "{ice}", "{liquid}", "{share(ice, water)}"]
+    :past_table(end) => ["{sample.temperature}", "-", "-", "-", refusal(end)]
+  }
+}
+
+fn share(ice: Grams, water: Grams) -> Percent {
+  Percent(100).mul_div_decimal(ice, water, :half_up) else panic("the ice is part of some water")
+}
+
+fn refusal(end: TableEnd) -> Text {
+  "refused: below {end.coldest} °C the {end.ingredient.name} is past its table's end, "
+    + "{short(end.concentration)} g per 100 g of water"
+}
+
+pub fn outside_text(outside: StartsOutside) -> Text {
+  amount = if outside.concentration is some(grams) { "{short(grams)} g of" } else { "far too much" }
+  "the mix starts outside the {outside.ingredient.name} table: it has "
+    + "{amount} {outside.ingredient.measure} per 100 g of water, "
+    + "and the table covers {short(outside.table_start)} to {short(outside.table_end)}"
+}
