@@ -1,5 +1,6 @@
 // These tests run the real main on a simulated machine.
 import server/scenarios { CommandResult, run_command, write_file }
+import ./model { Dissolved, Model }
 
 fn with_tables(scene: fn()) {
   scenarios.run(
@@ -85,5 +86,82 @@ test "a table that can't be used is named" with scenarios {
       == stopped(2, "none.csv: no such file or folder")
     write_file("salt.csv", "concentration,drop\n0,0\n")
     expect freeze("--water 9 -5") == stopped(2, "salt.csv: a table needs at least two rows")
+  })
+}
+
+type Water = Int where 1 <= it <= 1000
+type Small = Int where 0 <= it <= 30
+type Width = Int where 1 <= it <= 60
+
+// A table that may start above 0, and may be flat or steep anywhere. A rise is in tenths.
+data Shape { starts_late: Bool, first: (Width, Small), more: List<(Width, Small)> }
+
+fn Shape.rows(self) -> List<(F64, F64)> {
+  var concentration = if @starts_late { 1 } else { 0 }, tenths = 0
+  var rows: List<(F64, F64)> = [(F64(concentration), 0.0)]
+  for (width, rise) in [@first] + @more {
+    concentration += width
+    tenths += rise
+    rows.push((F64(concentration), F64(tenths) / 10.0))
+  }
+
+  rows
+}
+
+fn as_csv(rows: [(F64, F64)]) -> Text {
+  "concentration,drop\n" + rows.map(((x, y)) => "{x},{y}\n").join("")
+}
+
+fn number(word: Str) -> F64 { word.to_float() else panic("the curve has a number here") }
+
+fn expect_row(line: Str, model: Model, temperature: F64) {
+  words = line.words().list()
+  expect number(words[0]) == temperature
+  ice = model.ice(temperature) else {
+    expect words[4] == "refused:"
+    return
+  }
+
+  // Half of the last printed digit, and a little for the model's floats.
+  expect (number(words[1]) - ice).abs() < 0.000_500_1
+  expect (number(words[1]) + number(words[2]) - model.water).abs() < 1e-9
+  expect (number(words[3]) - 100.0 * number(words[1]) / model.water).abs() < 0.005_000_1
+}
+
+test "the printed curve agrees with a model" (
+  water: Water,
+  sugars: [(Small, Small); 2],
+  salt: Small,
+  sugar_shape: Shape,
+  salt_shape: Shape,
+  chills: [u8; 4],
+) with scenarios {
+  sugar_tenths = sugars.sum(((grams, factor)) => grams * factor)
+  model = Model {
+    water: F64(water),
+    sugar: Dissolved { grams: F64(sugar_tenths) / 10.0, rows: sugar_shape.rows() },
+    salt: Dissolved { grams: F64(salt) / 10.0, rows: salt_shape.rows() },
+  }
+
+  temperatures = chills.map(chill => F64(1 - Int(chill)) / 10.0)
+  sugar_options = sugars.map(((grams, factor)) => "--sugar {grams} {F64(factor) / 10.0}").join(" ")
+  asked = temperatures.map(temperature => "{temperature}").join(" ")
+
+  with_tables(() => {
+    write_file("sugar.csv", as_csv(model.sugar.rows))
+    write_file("salt.csv", as_csv(model.salt.rows))
+    printed = freeze("--water {water} {sugar_options} --salt {model.salt.grams} {asked}")
+    first_drop = model.drop(model.water) else {
+      expect printed.exit_code == 1 and printed.stdout == ""
+      expect printed.stderr.contains("starts outside")
+      return
+    }
+
+    lines = printed.stdout.lines()
+    expect lines.size == 3 + temperatures.size
+    expect number(lines[0].words().list()[3]) == -(first_drop * 1000.0 + 1e-8).floor() / 1000.0
+    for i, temperature in temperatures { expect_row(lines[3 + i], model, temperature) }
+    has_refusal = temperatures.any(temperature => model.ice(temperature) is none)
+    expect printed.exit_code == if has_refusal { 1 } else { 0 }
   })
 }
