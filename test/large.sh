@@ -1,0 +1,22 @@
+#!/bin/sh
+# Runs the built program, $PROGRAM, on long tables, the largest amount of water and a fine curve.
+set -eu
+
+awk 'BEGIN {
+  print "concentration,drop"
+  for (i = 0; i <= 100000; i++) printf "%.3f,%.6f\n", i / 500, i / 10000 + (i / 40000) ^ 2
+}' > sugar.csv
+printf 'concentration,drop\n0,0\n10,6\n' > salt.csv
+temperatures=$(awk 'BEGIN { for (i = 0; i < 10000; i++) printf "%.3f\n", -i / 500 }')
+
+code=0
+"$PROGRAM" --water 9223372036854775.807 --sugar 2e15 1 --sugar 1e14 1.9 --salt 1e13 \
+  --sugar-table sugar.csv --salt-table salt.csv $temperatures > out 2> err || code=$?
+
+# The sugar table ends with a drop of 16.25, where the salt adds 0.5479.
+test "$code" = 1
+test "$(wc -l < out)" -eq 10003
+test "$(grep -c 'refused: below -16.797 °C the sugar' out)" -eq 1601
+grep -q 'refused 1,601 temperatures' err
+
+awk 'NR > 3 && $2 != "-" { if ($2 < ice) exit 1; ice = $2 } END { if (ice == 0) exit 1 }' out
