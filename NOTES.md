@@ -18,3 +18,17 @@
 5. The ice is the amount at which the sugar's drop and the salt's add up to the temperature that I
    asked for, to the nearest milligram.
 6. The search closes in steadily on each answer, and always ends.
+
+## Other rules that a user would notice
+- Temperatures are printed in the order given, repeats included. One that's refused keeps its row,
+  and the others are still answered.
+- A number with too many decimal places is refused, never rounded.
+- The initial freezing point, and the coldest temperature in a refusal, are rounded toward warmer.
+  So the first never has ice, and the second can always be asked for.
+- Exactly half a milligram of ice rounds down. The percentage is of the starting water, and a half
+  rounds up.
+- Sugar and salt may be left out, but both tables are always needed, and there must be some water.
+- Plain water is all ice below its freezing point.
+- A table's row for concentration 0 is used as written, even if its drop isn't 0.
+- A table's other columns and blank lines are ignored.
+- A refusal names the table that ends first, or the sugar's if both end together.
