@@ -34,6 +34,8 @@ fn find_ice(mix: Mix, temperature: Celsius) -> Grams {
   var least: Int = 0, most: Int = mix.water.units
   while least < most {
     invariant 0 <= least <= most <= mix.water.units
+
+    // Milligrams up to `least` are ice, and those after `most` aren't.
     invariant least == 0 or is_ice(mix, least, temperature)
     invariant most == mix.water.units or not is_ice(mix, most + 1, temperature)
     decreases most - least
@@ -46,6 +48,7 @@ fn find_ice(mix: Mix, temperature: Celsius) -> Grams {
     prove most - least <= gap / 2
   }
 
+  // Milligrams freeze in order, so the two at the boundary settle all the others.
   prove every nth in 1..=mix.water.units { is_ice(mix, nth, temperature) == (nth <= least) } by {
     if nth <= least {
       freezes_in_order(mix, nth, least, temperature)
@@ -87,6 +90,7 @@ pub proof fn colder_is_never_less_ice(
   claim if at_warm is :settled(before, _) and at_cold is :settled(after, _) { before <= after }
   claim if at_warm is :past_table(_) { at_cold is :past_table(_) }
 
+  // The last milligram that was ice when it was warmer still is.
   if at_warm is :settled(before, _) and before > 0 {
     prove is_ice(mix, before.units, warm)
     prove is_ice(mix, before.units, cold)

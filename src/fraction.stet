@@ -77,7 +77,6 @@ pub fn Fraction.floor(self) -> Int? {
   claim (result is not none) == (Int.min_value() <= @value().floor() <= Int.max_value())
 
   division = @top.div_rem_floor(@bottom) else panic("a fraction's bottom isn't zero")
-  prove division.quotient.value() == @value().floor()
   division.quotient.to_int()
 }
 

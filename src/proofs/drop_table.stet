@@ -14,16 +14,8 @@ proof fn line_rises(low: Row, high: Row, weak: Ratio, strong: Ratio) {
   claim on_line(low, high, weak).is_at_most(on_line(low, high, strong))
 
   start = whole(-low.concentration.units)
-  base = whole(low.drop.units)
   rate = slope(low, high)
-  fraction.plus_keeps_order(weak, strong, start, start)
   fraction.times_keeps_order(weak.plus(start), strong.plus(start), rate)
-  fraction.plus_keeps_order(
-    weak.plus(start).times(rate),
-    strong.plus(start).times(rate),
-    base,
-    base,
-  )
 }
 
 proof fn line_stays_between(low: Row, high: Row, concentration: Ratio) {

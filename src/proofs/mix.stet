@@ -32,7 +32,6 @@ proof fn solute_drops_less(solute: Solute, less: Ratio, more: Ratio, water: Rati
 
   end = whole(solute.drops.last_row().concentration.units)
   less_liquid_is_stronger(solute, less, more)
-  freezing_stays_past_start(solute, more, water)
   fraction.order_is_transitive(solute.strength(more), solute.strength(less), end)
   drop_table.stronger_drops_more(solute.drops, solute.strength(more), solute.strength(less))
 }
