@@ -1,13 +1,7 @@
 # Notes
 
 ## Open questions about the spec
-- **Does a mix with no salt need the salt table to start at 0?** We say yes. A concentration of 0
-  is outside a table that starts above it, and no row is ever assumed, so that mix is refused. The
-  same goes for sugar.
-- **What if a table is flat for a stretch?** Then many amounts of ice fit one temperature. We give
-  the least, so there's no ice at the initial freezing point itself.
-- **What if a table's drop falls as the concentration rises?** Then one temperature can have
-  several separate answers. We take that for a typing mistake, and refuse the table.
+None.
 
 ## Rules that must always hold
 1. Colder never means less ice.
@@ -29,6 +23,11 @@
   rounds up.
 - Sugar and salt may be left out, but both tables are always needed, and there must be some water.
 - Plain water is all ice below its freezing point.
+- No row is assumed at concentration 0. So a mix with no salt is refused if the salt table starts
+  above 0, and the same goes for sugar.
+- Where a flat stretch of a table lets many amounts of ice fit one temperature, the least is given.
+  So there's no ice at the initial freezing point itself.
+- A table whose drop falls as the concentration rises is refused.
 - A table's row for concentration 0 is used as written, even if its drop isn't 0.
 - A table's other columns and blank lines are ignored.
 - A refusal names the table that ends first, or the sugar's if both end together.

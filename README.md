@@ -25,6 +25,8 @@ Build it with `stet release -o out/freezing-curve`. Then:
   drop as a positive number. It needs two rows or more. Concentrations have to rise, and drops
   can't fall. These numbers and the factors have up to 6 decimal places. The tables in example/ are
   made up to show the format, so don't use them for a real recipe.
+- **Begin a table with the row `0,0`** if a mix may have none of that ingredient. No row is assumed,
+  so a mix with no salt is outside a salt table that starts above 0, and is refused.
 - **The exit code** is 0 if every temperature was answered, 1 if the mix or a temperature was
   outside the tables, 2 for a bad option or table, and 3 if the output couldn't be written.
 
