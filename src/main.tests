@@ -89,6 +89,83 @@ test "a table that can't be used is named" with scenarios {
   })
 }
 
+// The same tables as in example/.
+fn with_example_tables(scene: fn()) {
+  sugar = "concentration,drop\n0,0\n25,1.5\n50,3.2\n75,5.1\n100,7.2\n150,11.4\n200,15.6\n"
+  salt = "concentration,drop\n0,0\n2,1.2\n5,2.9\n10,6\n"
+  scenarios.run(main, autostart: false, files: [("sugar.csv", sugar), ("salt.csv", salt)], scene)
+}
+
+test "water and salt that are given in parts add up" with scenarios {
+  caramel = each(
+    "--water 620 --sugar 130 1 --sugar 55 1 --sugar 20 1.9 --salt 4 --salt 6",
+    "--salt 6 --water 440 --sugar 130 1 --water 180 --sugar 55 1 --salt 4 --sugar 20 1.9 --water 0",
+  )
+
+  expected = """
+    Initial freezing point: -3.213 °C
+
+    Temperature (°C)  Ice (g)  Liquid (g)  Frozen (%)
+              -3.000    0.000     620.000        0.00
+              -5.000  211.301     408.699       34.08
+             -12.000  433.940     186.060       69.99
+
+    """
+  with_example_tables(() => {
+    expect freeze("{caramel} -3 -5 -12") == CommandResult { stdout: expected }
+  })
+}
+
+test "it's the total that has to stay inside the tables" with scenarios {
+  expected = """
+    Initial freezing point: -2.983 °C
+
+    Temperature (°C)  Ice (g)  Liquid (g)  Frozen (%)
+             -13.200  450.000     150.000       75.00
+             -13.201        -           -           -  refused: below -13.200 °C the salt is past its table's end, 10 g per 100 g of water
+
+    """
+  with_example_tables(() => {
+    expect freeze("--water 300 --water 300 --sugar 150 1 --salt 5 --salt 5 --salt 5 -13.2 -13.201")
+      == CommandResult {
+        ..stopped(1, "refused 1 temperature past the end of a table"),
+        stdout: expected,
+      }
+
+    expect freeze("--water 100 --sugar 20 1 --salt 6 --salt 4.001 -5") == stopped(
+      1,
+      "the mix starts outside the salt table: it has 10.001 g of salt per 100 g of water, and the table covers 0 to 10",
+    )
+  })
+}
+
+test "each amount is checked, and so is each total" with scenarios {
+  with_example_tables(() => {
+    expect freeze("--water 620 --sugar 130 1 --salt -3 --salt 4 -5")
+      == stopped(2, "--salt: can't be negative (see --help)")
+    expect freeze("--water 0.0005 --water 620 -5")
+      == stopped(2, "--water has to be a number with at most 3 decimal places (see --help)")
+    expect freeze("--salt 4 -5") == stopped(2, "--water is needed (see --help)")
+    expect freeze("--water 0 --water 0 --sugar 130 1 -5")
+      == stopped(2, "--water has to be more than 0 (see --help)")
+    expect freeze("--water 9223372036854775.807 --water 0.001 -5")
+      == stopped(2, "--water adds up to too large an amount (see --help)")
+    expect freeze("--water 9 --salt 0.001 --salt 9223372036854775.807 -5")
+      == stopped(2, "--salt adds up to too large an amount (see --help)")
+    expect freeze("--water 9223372036854775.806 --water 0.001 -5").stdout
+      .contains(" 9223372036854775.807 ")
+  })
+}
+
+test "a table can't be given twice, even as the same file" with scenarios {
+  option = each("--sugar-table", "--salt-table")
+  file = each("sugar.csv", "salt.csv")
+  with_example_tables(() => {
+    expect freeze("--water 620 --sugar 130 1 {option} {file} -5")
+      == stopped(2, "{option} was given twice (see --help)")
+  })
+}
+
 type Water = Int where 1 <= it <= 1000
 type Small = Int where 0 <= it <= 30
 type Width = Int where 1 <= it <= 60
