@@ -6,12 +6,14 @@ None.
 ## Rules that must always hold
 1. Colder never means less ice.
 2. There's no ice above the mix's initial freezing point.
-3. Ice and liquid add up to the water that I started with.
+3. Ice and liquid add up to all the water that I gave.
 4. My tables are never extended. A mix that starts outside them is refused, and so is a temperature
    that would concentrate it past their end, with the reason. Nothing that they cover is refused.
 5. The ice is the amount at which the sugar's drop and the salt's add up to the temperature that I
    asked for, to the nearest milligram.
 6. The search closes in steadily on each answer, and always ends.
+7. Every amount that I give is counted, or the run is refused.
+8. The order of my options, and how I split my water or salt among them, never change the curve.
 
 ## Other rules that a user would notice
 - Temperatures are printed in the order given, repeats included. One that's refused keeps its row,

@@ -1,4 +1,5 @@
 // These tests run the real main on a simulated machine.
+import random
 import server/scenarios { CommandResult, run_command, write_file }
 import ./model { Dissolved, Model }
 
@@ -240,5 +241,80 @@ test "the printed curve agrees with a model" (
     for i, temperature in temperatures { expect_row(lines[3 + i], model, temperature) }
     has_refusal = temperatures.any(temperature => model.ice(temperature) is none)
     expect printed.exit_code == if has_refusal { 1 } else { 0 }
+  })
+}
+
+type WaterMilligrams = Int where 0 <= it <= 400_000
+type SaltMilligrams = Int where 0 <= it <= 3000
+type Added = water(WaterMilligrams) | salt(SaltMilligrams) | sugar(grams: Small, tenths: Small)
+
+fn as_grams(milligrams: Int) -> Text { "{milligrams / 1000}.{(milligrams % 1000).zero_pad(3)}" }
+
+fn Added.option(self) -> Text {
+  match self {
+    :water(milligrams) => "--water {as_grams(milligrams)}"
+    :salt(milligrams) => "--salt {as_grams(milligrams)}"
+    :sugar(grams, tenths) => "--sugar {grams} {F64(tenths) / 10.0}"
+  }
+}
+
+// Runs the command with both tables and these options, in the order that the seed picks.
+fn freeze_shuffled(options: [Text], seed: u64) -> CommandResult {
+  var all: List<Text> = ["--sugar-table sugar.csv", "--salt-table salt.csv"]
+  all.extend(options)
+  var rng = random.new(seed)
+  rng.shuffle(edit all)
+  run_command("{all.join(" ")} -1 -5 -12")
+}
+
+test "however a mix is split and ordered, the answer is that for its totals" (
+  first_water: Water,
+  more: List<Added>,
+  seed: u64,
+) with scenarios {
+  var water: Int = first_water * 1000, salt = 0, sugars = ""
+  for added in more {
+    match added {
+      :water(milligrams) => water += milligrams
+      :salt(milligrams) => salt += milligrams
+      :sugar(_, _) => sugars.add("{added.option()} ")
+    }
+  }
+
+  with_tables(() => {
+    printed = freeze_shuffled(more.map(added => added.option()) + ["--water {first_water}"], seed)
+    expect printed == freeze("--water {as_grams(water)} {sugars}--salt {as_grams(salt)} -1 -5 -12")
+    expect printed.exit_code != 2
+    for i, line in printed.stdout.lines() {
+      if i < 3 or line.contains("refused") { continue }
+      words = line.words().list()
+      expect ((number(words[1]) + number(words[2])) * 1000.0).round() == F64(water)
+    }
+  })
+}
+
+// Each of these is bad beside some water, some salt and both tables.
+table BadOption    | option: Str     | value: Str {
+  negative_water   | "--water"       | "-0.001"
+  negative_salt    | "--salt"        | "-0.001"
+  negative_sugar   | "--sugar"       | "-1 1"
+  too_fine_water   | "--water"       | "1.0005"
+  too_fine_salt    | "--salt"        | "1.0005"
+  unreadable_water | "--water"       | "some"
+  unreadable_salt  | "--salt"        | "pinch"
+  too_much_water   | "--water"       | "9223372036854775.807"
+  too_much_salt    | "--salt"        | "9223372036854775.807"
+  more_sugar_table | "--sugar-table" | "sugar.csv"
+  more_salt_table  | "--salt-table"  | "sugar.csv"
+}
+
+test "a bad option is refused wherever it stands" (bad: BadOption, more: List<Added>, seed: u64)
+    with scenarios {
+  options =
+    more.map(added => added.option()) + ["--water 600", "--salt 0.001", "{bad.option} {bad.value}"]
+  with_tables(() => {
+    printed = freeze_shuffled(options, seed)
+    expect printed.exit_code == 2 and printed.stdout == ""
+    expect printed.stderr.words().list()[1].trim_suffix(":") == bad.option
   })
 }
