@@ -19,8 +19,12 @@ Build it with `stet release -o out/freezing-curve`. Then:
     freezing-curve: refused 1 temperature past the end of a table
 
 - **Amounts** are in grams, and **temperatures** in °C, with up to 3 decimal places.
-- **`--sugar GRAMS FACTOR`** is given once for each sugar, lactose included. The factor is the grams
-  of ordinary sugar that one gram of it acts like.
+- **`--water` and `--salt`** may each be given any number of times, and their amounts add up, so
+  `--salt 4 --salt 6` is `--salt 10`. An amount may be 0, but the total water has to be more than 0.
+  Neither total can be over 9223372036854775.807 g, which is the most for a single amount.
+- **`--sugar GRAMS FACTOR`** is given once for each sugar, lactose included, and the sugars add up
+  too. The factor is the grams of ordinary sugar that one gram of it acts like.
+- **`--sugar-table` and `--salt-table`** are each given exactly once.
 - **A table** is CSV with the header `concentration,drop`: grams per 100 g of *water*, and °C of
   drop as a positive number. It needs two rows or more. Concentrations have to rise, and drops
   can't fall. These numbers and the factors have up to 6 decimal places. The tables in example/ are
@@ -35,6 +39,9 @@ Each table is read along straight lines between its rows, and the two drops are 
 found by bisection, in exact fractions, and is rounded only at the end, to the nearest milligram.
 
 ## What's proved
+Once the options have been read, the recipe has exactly the total of their water, the total of their
+salt, and each of their sugars. The totals are refused just when there's no water or one is too large.
+
 For every mix, pair of tables and temperature that the calculation answers or refuses:
 - Colder never means less ice, and there's none at or above the initial freezing point.
 - Ice and liquid add up to exactly the starting water.
@@ -47,5 +54,7 @@ For every mix, pair of tables and temperature that the calculation answers or re
 ## What's only tested
 Reading the options and the CSV, the printed text and percentages, which table a refusal names, and
 the exit codes. The printed curve is compared with a separate model on generated mixes and tables,
-and a script runs a table of 100,000 rows at 10,000 temperatures. That the program never stops on an
-internal check, such as for an overflow, is also only tested.
+and a script runs a table of 100,000 rows at 10,000 temperatures. Generated command lines check that
+splitting and reordering the options never changes the answer, and that a bad option is refused
+wherever it stands. That the program never stops on an internal check, such as for an overflow, is
+also only tested.

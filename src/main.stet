@@ -10,14 +10,15 @@ import ./table_file
 
 // Prints how much of an ice cream mix's water is frozen at each temperature.
 data Options {
-  water: Grams,                      // all the water in the mix
-  sugar: List<(Grams, Millionths)>,  // one sugar, and its factor to ordinary sugar
-  salt: Grams = 0,                   // all the salts in the mix
+  water: Waters,                     // water in the mix; amounts add up
+  sugar: List<(Grams, Millionths)>,  // one sugar, and its factor to ordinary sugar; sugars add up
+  salt: List<Grams>,                 // salt in the mix, if any; amounts add up
   sugar_table: cli.File,             // CSV of concentration (g per 100 g of water) and drop (°C)
   salt_table: cli.File,              // the same for salt
   temperatures: Temperatures,        // in °C, such as -5 -10 -18
-} where water > 0, "--water has to be more than 0"
+}
 
+type Waters = List<Grams> where it.size > 0
 type Temperatures = List<Celsius> where it.size > 0
 
 Options is cli.Cli {
@@ -42,18 +43,45 @@ fn read_table(path: Path, name: Str) -> DropTable {
   }
 }
 
-fn read_mix(options: Options) -> Mix {
+fn bad_option(message: LogLine) -> cli.Error { cli.invalid("freezing-curve", message) }
+
+spec fn milligrams(amounts: [Grams]) -> Int { amounts.sum(amount => amount.units) }
+
+// Returns none if the total is too large for a single amount.
+fn total(amounts: [Grams]) -> Grams? {
+  claim (result is not none) == (milligrams(amounts) <= Int.max_value())
+  claim if result is some(grams) { grams.units == milligrams(amounts) }
+
+  var sum: Grams = 0
+  for amount in amounts { sum = try sum.checked_add(amount) }
+  sum
+}
+
+fn Options.recipe(self) -> Recipe {
+  claim succeeds
+    == (0 < milligrams(@water) <= Int.max_value() and milligrams(@salt) <= Int.max_value())
+  claim if succeeds {
+    result.water.units == milligrams(@water)
+      and result.salt.units == milligrams(@salt)
+      and result.sugars.map(sugar => (sugar.grams, sugar.factor)) == @sugar
+  }
+
+  water = total(@water) else fail bad_option("--water adds up to too large an amount")
+  salt = total(@salt) else fail bad_option("--salt adds up to too large an amount")
+  if water == 0 { fail bad_option("--water has to be more than 0") }
+  Recipe { water, sugars: @sugar.map(((grams, factor)) => Sugar { grams, factor }), salt }
+}
+
+fn read_mix(options: Options, recipe: Recipe) -> Mix {
   sugar_table = read_table(options.sugar_table.path(), options.sugar_table.text())
   salt_table = read_table(options.salt_table.path(), options.salt_table.text())
-  sugars = options.sugar.map(((grams, factor)) => Sugar { grams, factor })
-  recipe = Recipe { water: options.water, sugars, salt: options.salt }
   Mix(recipe, sugar_table, salt_table) catch outside {
     fail Failure { exit: :refused, message: report.outside_text(outside) }
   }
 }
 
-fn run(options: Options) {
-  mix = read_mix(options)
+fn run(options: Options, recipe: Recipe) {
+  mix = read_mix(options, recipe)
   samples = options.temperatures.map(temperature => {
     Sample { temperature, point: curve.point_at(mix, temperature) }
   })
@@ -70,8 +98,13 @@ fn run(options: Options) {
 }
 
 fn main() -> u8 {
-  options = cli.read<Options>("freezing-curve") catch e { return cli.report(e) }
-  run(options) catch failure {
+  // Without reject_repeats, an option that isn't a List silently keeps only its last value.
+  options = cli.read<Options>("freezing-curve", reject_repeats: true) catch e {
+    return cli.report(e)
+  }
+
+  recipe = options.recipe() catch e { return cli.report(e) }
+  run(options, recipe) catch failure {
     return io.report(failure.exit.code, "freezing-curve: {system.unquoted_line(failure.message)}")
   }
 

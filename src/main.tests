@@ -167,6 +167,14 @@ test "a table can't be given twice, even as the same file" with scenarios {
   })
 }
 
+test "the help says which options add up" with scenarios {
+  with_tables(() => {
+    lines = run_command("--help").stdout.lines()
+    expect lines.filter(line => line.contains("add up")).map(line => "{line.words().list()[0]}")
+      == ["--water", "--sugar", "--salt"]
+  })
+}
+
 type Water = Int where 1 <= it <= 1000
 type Small = Int where 0 <= it <= 30
 type Width = Int where 1 <= it <= 60
