@@ -40,7 +40,7 @@ found by bisection, in exact fractions, and is rounded only at the end, to the n
 
 ## What's proved
 Once the options have been read, the recipe has exactly the total of their water, the total of their
-salt, and each of their sugars. The totals are refused just when there's no water or one is too large.
+salt, and each of their sugars. It's refused just when there's no water or a total is too large.
 
 For every mix, pair of tables and temperature that the calculation answers or refuses:
 - Colder never means less ice, and there's none at or above the initial freezing point.
@@ -53,8 +53,8 @@ For every mix, pair of tables and temperature that the calculation answers or re
 
 ## What's only tested
 Reading the options and the CSV, the printed text and percentages, which table a refusal names, and
-the exit codes. The printed curve is compared with a separate model on generated mixes and tables,
-and a script runs a table of 100,000 rows at 10,000 temperatures. Generated command lines check that
-splitting and reordering the options never changes the answer, and that a bad option is refused
-wherever it stands. That the program never stops on an internal check, such as for an overflow, is
-also only tested.
+the exit codes. The printed curve is compared with a separate model on generated mixes and tables.
+Generated command lines check that splitting and reordering the options never changes the answer,
+and that a bad option is refused wherever it stands. Scripts run a table of 100,000 rows at 10,000
+temperatures, and a mix given in 20,000 amounts. That the program never stops on an internal check,
+such as for an overflow, is also only tested.
