@@ -70,6 +70,22 @@ test "a mix that starts outside a table gets no curve" with scenarios {
   })
 }
 
+test "a mix that starts below a table's first row gets no curve" with scenarios {
+  start = "the mix starts outside the"
+  with_tables(() => {
+    write_file("sugar.csv", "concentration,drop\n12.5,0.7\n200,16\n")
+    write_file("salt.csv", "concentration,drop\n0.5,0.3\n10,6\n")
+    expect freeze("--water 600 --sugar 20 2 --salt 3 -5") == stopped(
+      1,
+      "{start} sugar table: it has 6.666666 g of sugar equivalent per 100 g of water, and the table covers 12.5 to 200",
+    )
+    expect freeze("--water 600 --sugar 75 1 -5") == stopped(
+      1,
+      "{start} salt table: it has 0 g of salt per 100 g of water, and the table covers 0.5 to 10",
+    )
+  })
+}
+
 test "an impossible amount is refused" with scenarios {
   with_tables(() => {
     expect freeze("--water 0 -5") == stopped(2, "--water has to be more than 0 (see --help)")

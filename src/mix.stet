@@ -29,6 +29,7 @@ pub type Solute {
 
 // A recipe that starts inside both of its tables.
 pub type Mix { pub readonly water: Grams, pub readonly sugar: Solute, pub readonly salt: Solute }
+  claim @sugar.ingredient is :sugar and @salt.ingredient is :salt
   claim @spans(whole(@water.units))
 
 // The concentration is rounded down, and is none if it's too large to write.
@@ -37,6 +38,16 @@ pub data StartsOutside {
   concentration: Millionths?,
   table_start: Millionths,
   table_end: Millionths,
+}
+
+// Whether this gives the table's own first and last concentrations, and the mix's.
+pub spec fn StartsOutside.describes(self, drops: DropTable, strength: Ratio) -> Bool {
+  @table_start == drops.rows[0].concentration
+    and @table_end == drops.last_row().concentration
+    and match @concentration {
+      some(rounded) => rounded.units == strength.floor()
+      none => strength.floor() > Int.max_value()
+    }
 }
 
 pub spec fn Solute.strength(self, liquid: Ratio) -> Ratio {
@@ -99,7 +110,12 @@ fn Solute.concentration(self, liquid: Fraction) -> Fraction {
 
 fn Solute.check_start(self, water: Grams) {
   proved require water > 0
-  claim succeeds == @drops.spans(@strength(whole(water.units)))
+
+  spec strength = @strength(whole(water.units))
+  claim succeeds == @drops.spans(strength)
+  claim if fails outside {
+    outside.ingredient == @ingredient and outside.describes(@drops, strength)
+  }
 
   concentration = @concentration(Fraction(water.units))
   if not @drops.covers(concentration) {
@@ -116,15 +132,24 @@ pub fn Mix.new(recipe: Recipe, sugar_table: DropTable, salt_table: DropTable) ->
   spec water = whole(recipe.water.units)
   spec sugar_weight = sugar_equivalent(recipe.sugars)
   spec salt_weight = whole(recipe.salt.units * 1_000_000)
-  claim succeeds
-    == (sugar_table.spans(sugar_weight.times(whole(100)).over(water))
-      and salt_table.spans(salt_weight.times(whole(100)).over(water)))
+  spec sugar_strength = sugar_weight.times(whole(100)).over(water)
+  spec salt_strength = salt_weight.times(whole(100)).over(water)
+  claim succeeds == (sugar_table.spans(sugar_strength) and salt_table.spans(salt_strength))
   claim if succeeds {
     result.water == recipe.water
       and result.sugar.nanograms.value() == sugar_weight
       and result.sugar.drops == sugar_table
       and result.salt.nanograms.value() == salt_weight
       and result.salt.drops == salt_table
+  }
+
+  // A refusal is about a table that the mix is outside, which is the sugar's if it's outside both.
+  claim if fails outside {
+    if sugar_table.spans(sugar_strength) {
+      outside.ingredient is :salt and outside.describes(salt_table, salt_strength)
+    } else {
+      outside.ingredient is :sugar and outside.describes(sugar_table, sugar_strength)
+    }
   }
 
   sugar = Solute { ingredient: :sugar, nanograms: weigh_sugars(recipe.sugars), drops: sugar_table }

@@ -22,6 +22,10 @@ test "a mix may start exactly at a table's end, but not past it" {
   expect mix_of(100, 0, 10.001) fails StartsOutside { ingredient: :salt, .. }
 }
 
+test "the sugar is named if a mix starts outside both tables" {
+  expect mix_of(100, 300, 50) fails StartsOutside { ingredient: :sugar, .. }
+}
+
 test "no row is assumed before a table's first" {
   late = table_of([(1, 0.6), (10, 6)])
   expect Mix(recipe_of(100, 20, 1), sugar_table(), late).initial_freezing_point() == -1.8
