@@ -62,7 +62,7 @@ fn find_ice(mix: Mix, temperature: Celsius) -> Grams {
 
 pub spec fn is_answer(mix: Mix, temperature: Celsius, point: Point) -> Bool {
   match point {
-    :past_table(_) => mix.is_past_tables(temperature)
+    :past_table(end) => mix.is_past_tables(temperature) and mix.ends_at(end)
     :settled(ice, _) => not mix.is_past_tables(temperature)
       and ice <= mix.water
       and every nth in 1..=mix.water.units { is_ice(mix, nth, temperature) == (nth <= ice.units) }
@@ -120,6 +120,19 @@ pub proof fn refusal_is_needed(mix: Mix, temperature: Celsius, point: Point, liq
 
   tables_reach_least_liquid(mix)
   more_liquid_drops_less(mix, mix.least_liquid(), liquid)
+}
+
+// The coldest temperature that a refusal gives can be asked for, as can any that's warmer. None
+// that's colder can.
+pub proof fn coldest_can_be_asked_for(
+  mix: Mix,
+  refused: Celsius,
+  refusal: Point,
+  asked: Celsius,
+  point: Point,
+) {
+  require is_answer(mix, refused, refusal), is_answer(mix, asked, point)
+  claim if refusal is :past_table(end) { (point is :settled(_, _)) == (end.coldest <= asked) }
 }
 
 // A temperature is answered only if freezing stops inside the tables, or the mix is plain water.

@@ -42,6 +42,14 @@ test "the table that ends first sets the coldest temperature" {
     == TableEnd { ingredient: :salt, concentration: 10, coldest: -13 }
 }
 
+test "the sugar is named when both tables end together" {
+  // Both end with 75 g of liquid.
+  expect mix_of(600, 150, 7.5).table_end()
+    == TableEnd { ingredient: :sugar, concentration: 200, coldest: -22 }
+  expect mix_of(600, 150, 7.501).table_end()
+    == TableEnd { ingredient: :salt, concentration: 10, coldest: -21.997 }
+}
+
 test "a table's end is exact even between two milligrams of liquid" {
   expect mix_of(600, 0.001, 0).table_end()?.coldest == -16
 }

@@ -25,6 +25,14 @@ pub spec fn Mix.is_past_tables(self, temperature: Celsius) -> Bool {
   @least_liquid().top > 0 and @is_supercooled(@least_liquid(), temperature)
 }
 
+// Whether this names the table that ends first and its last row, and the very coldest temperature
+// that isn't past it.
+pub spec fn Mix.ends_at(self, end: TableEnd) -> Bool {
+  end.ingredient == @first_to_end().ingredient
+    and end.concentration == @first_to_end().drops.last_row().concentration
+    and every temperature: Celsius { (temperature < end.coldest) == @is_past_tables(temperature) }
+}
+
 fn Solute.liquid_at_end(self) -> Fraction {
   claim result.value() == @least_liquid()
 
@@ -34,6 +42,7 @@ fn Solute.liquid_at_end(self) -> Fraction {
 // Returns none for plain water, which freezing doesn't concentrate.
 pub fn Mix.table_end(self) -> TableEnd? {
   claim (result is none) == @is_plain_water()
+  claim if result is some(end) { @ends_at(end) }
   claim every temperature: Celsius {
     (result is some(end) and temperature < end.coldest) == @is_past_tables(temperature)
   }
@@ -78,4 +87,24 @@ pub proof fn tables_reach_least_liquid(mix: Mix) {
     freezing_stays_past_start(mix.sugar, least, water)
     freezing_stays_past_start(mix.salt, least, water)
   }
+}
+
+// As a mix freezes, its tables cover it until the named ingredient passes the named concentration,
+// and no longer. The salt is named only if the sugar's table has room to spare.
+pub proof fn named_table_ends_first(mix: Mix, end: TableEnd, liquid: Ratio) {
+  require mix.ends_at(end), liquid.top > 0, liquid.is_at_most(whole(mix.water.units))
+
+  spec named = if end.ingredient is :sugar { mix.sugar } else { mix.salt }
+  spec sugar_end = whole(mix.sugar.drops.last_row().concentration.units)
+  claim end.concentration == named.drops.last_row().concentration
+  claim mix.spans(liquid) == named.strength(liquid).is_at_most(whole(end.concentration.units))
+  claim if end.ingredient is :salt and mix.spans(liquid) {
+    not sugar_end.is_at_most(mix.sugar.strength(liquid))
+  }
+
+  water = whole(mix.water.units)
+  end_is_least_liquid(mix.sugar, liquid)
+  end_is_least_liquid(mix.salt, liquid)
+  freezing_stays_past_start(mix.sugar, liquid, water)
+  freezing_stays_past_start(mix.salt, liquid, water)
 }
