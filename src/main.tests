@@ -216,11 +216,31 @@ fn as_csv(rows: [(F64, F64)]) -> Text {
 
 fn number(word: Str) -> F64 { word.to_float() else panic("the curve has a number here") }
 
+// A freezing point, rounded toward warmer.
+fn as_celsius(drop: F64) -> Text {
+  thousandths = (drop * 1000.0 + 1e-8).to_int() else panic("the tables' drops are small")
+  "{Celsius.units(-thousandths)}"
+}
+
+fn expected_refusal(model: Model) -> Text {
+  (first, drop) = model.limit() else panic("a mix that's refused has a limit")
+  "refused: below {as_celsius(drop)} °C the {first.name} is past its table's end, "
+    + "{first.table_end()} g per 100 g of water"
+}
+
+fn expected_outside(model: Model) -> Text {
+  solute = model.outside() else panic("a mix with no drop is outside a table")
+  amount = (solute.concentration(model.water) * 1e6 + 1e-4).floor() / 1e6
+  measure = if solute.name == "sugar" { "sugar equivalent" } else { "salt" }
+  "the mix starts outside the {solute.name} table: it has {amount} g of {measure} per 100 g of "
+    + "water, and the table covers {solute.table_start()} to {solute.table_end()}"
+}
+
 fn expect_row(line: Str, model: Model, temperature: F64) {
   words = line.words().list()
   expect number(words[0]) == temperature
   ice = model.ice(temperature) else {
-    expect words[4] == "refused:"
+    expect words[1..].join(" ") == "- - - {expected_refusal(model)}"
     return
   }
 
@@ -241,30 +261,37 @@ test "the printed curve agrees with a model" (
   sugar_tenths = sugars.sum(((grams, factor)) => grams * factor)
   model = Model {
     water: F64(water),
-    sugar: Dissolved { grams: F64(sugar_tenths) / 10.0, rows: sugar_shape.rows() },
-    salt: Dissolved { grams: F64(salt) / 10.0, rows: salt_shape.rows() },
+    sugar: Dissolved { name: "sugar", grams: F64(sugar_tenths) / 10.0, rows: sugar_shape.rows() },
+    salt: Dissolved { name: "salt", grams: F64(salt) / 10.0, rows: salt_shape.rows() },
   }
 
   temperatures = chills.map(chill => F64(1 - Int(chill)) / 10.0)
   sugar_options = sugars.map(((grams, factor)) => "--sugar {grams} {F64(factor) / 10.0}").join(" ")
+  mix_options = "--water {water} {sugar_options} --salt {model.salt.grams}"
   asked = temperatures.map(temperature => "{temperature}").join(" ")
 
   with_tables(() => {
     write_file("sugar.csv", as_csv(model.sugar.rows))
     write_file("salt.csv", as_csv(model.salt.rows))
-    printed = freeze("--water {water} {sugar_options} --salt {model.salt.grams} {asked}")
+    printed = freeze("{mix_options} {asked}")
     first_drop = model.drop(model.water) else {
-      expect printed.exit_code == 1 and printed.stdout == ""
-      expect printed.stderr.contains("starts outside")
+      expect printed == stopped(1, expected_outside(model))
       return
     }
 
     lines = printed.stdout.lines()
     expect lines.size == 3 + temperatures.size
-    expect number(lines[0].words().list()[3]) == -(first_drop * 1000.0 + 1e-8).floor() / 1000.0
+    expect lines[0] == "Initial freezing point: {as_celsius(first_drop)} °C"
     for i, temperature in temperatures { expect_row(lines[3 + i], model, temperature) }
     has_refusal = temperatures.any(temperature => model.ice(temperature) is none)
     expect printed.exit_code == if has_refusal { 1 } else { 0 }
+
+    // The coldest temperature that a refusal prints is answered, and the next one down isn't.
+    if lines.first_where(line => line.contains("refused")) is some(refusal) {
+      coldest = refusal.words().list()[6]
+      expect freeze("{mix_options} {coldest}").exit_code == 0
+      expect freeze("{mix_options} {(number(coldest) - 0.001).to_fixed(3)}").exit_code == 1
+    }
   })
 }
 

@@ -6,10 +6,16 @@
 const noise = 1e-11
 
 // Each row is a concentration and a drop.
-pub data Dissolved { grams: F64, rows: List<(F64, F64)> }
+pub data Dissolved { name: Text, grams: F64, rows: List<(F64, F64)> }
+
+pub fn Dissolved.concentration(self, liquid: F64) -> F64 { 100.0 * @grams / liquid }
+
+pub fn Dissolved.table_start(self) -> F64 { @rows[0].0 }
+
+pub fn Dissolved.table_end(self) -> F64 { @rows[@rows.size - 1].0 }
 
 fn Dissolved.drop(self, liquid: F64) -> F64? {
-  concentration = 100.0 * @grams / liquid
+  concentration = @concentration(liquid)
   for i in 1..@rows.size {
     (x0, y0) = @rows[i - 1]
     (x1, y1) = @rows[i]
@@ -26,6 +32,20 @@ pub data Model { water: F64, sugar: Dissolved, salt: Dissolved }
 // Returns none outside the tables.
 pub fn Model.drop(self, liquid: F64) -> F64? {
   (try @sugar.drop(liquid)) + (try @salt.drop(liquid))
+}
+
+// The sugar, or else the salt, if it starts outside its table.
+pub fn Model.outside(self) -> Dissolved? {
+  [@sugar, @salt].first_where(solute => solute.drop(@water) is none)
+}
+
+// What runs off its table first, and the total drop as it does. Freezing multiplies both
+// concentrations alike, so it's the one that starts further along its table.
+pub fn Model.limit(self) -> (Dissolved, F64)? {
+  is_salt = @salt.grams / @salt.table_end() > @sugar.grams / @sugar.table_end() + noise
+  first = if is_salt { @salt } else { @sugar }
+  if first.grams == 0.0 { return none }
+  (first, try @drop(100.0 * first.grams / first.table_end()))
 }
 
 // Returns none if the tables end first.
