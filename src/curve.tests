@@ -1,4 +1,4 @@
-import ./samples { mix_of, recipe_of, salt_table, table_of }
+import ./samples { mix_of, recipe_of, salt_table, sugar_table, table_of }
 
 fn ice_at(sample: Mix, temperature: Celsius) -> Grams? {
   if point_at(sample, temperature) is :settled(ice, _) { ice } else { none }
@@ -13,6 +13,12 @@ test "water freezes until the two drops add up to the temperature" {
 test "ice is rounded to the nearest milligram" {
   expect ice_at(mix_of(600, 100, 0), -1.8) == 266.667
   expect ice_at(mix_of(600, 100, 0), -2.25) == 333.333
+}
+
+test "exactly half a milligram of ice rounds down" {
+  // The exact ice is 349.9975 g, and then 349.9925 g.
+  expect point_at(mix_of(600, 100.001, 0), -2.4) == :settled(ice: 349.997, liquid: 250.003)
+  expect point_at(mix_of(600, 100.003, 0), -2.4) == :settled(ice: 349.992, liquid: 250.008)
 }
 
 test "ice begins just below the initial freezing point" {
@@ -36,6 +42,21 @@ test "a flat stretch of a table gives the least ice" {
 test "plain water is all ice below zero" {
   expect ice_at(mix_of(600, 0, 0), 0) == 0
   expect ice_at(mix_of(600, 0, 0), each(-0.001, -40)) == 600
+}
+
+test "a row for concentration 0 is used as written, even if its drop isn't 0" {
+  offset = table_of([(0, 0.5), (10, 6.5)])
+  unsalted = Mix(recipe_of(600, 150, 0), sugar_table(), offset)
+  expect unsalted.initial_freezing_point() == -2
+  expect ice_at(unsalted, -2) == 0
+  expect ice_at(unsalted, -3.5) == 300
+
+  // With 150 g of liquid, the sugar gives 7 degrees and the salt 1.7.
+  expect ice_at(Mix(recipe_of(600, 150, 3), sugar_table(), offset), -8.7) == 450
+
+  plain = Mix(recipe_of(600, 0, 0), offset, offset)
+  expect ice_at(plain, -1) == 0
+  expect ice_at(plain, -1.001) == 600
 }
 
 test "the largest amounts don't overflow" {

@@ -39,6 +39,26 @@ test "the curve is printed in the order that was asked for" with scenarios {
   })
 }
 
+fn last_row(printed: CommandResult) -> Text {
+  line = printed.stdout.lines().last() else panic("a curve was printed")
+  line.words().list().join(" ")
+}
+
+test "half of the percentage's last digit rounds up" with scenarios {
+  with_tables(() => {
+    // 1 g of 800 is exactly 0.125%, and of 800.005 it's a little less.
+    expect last_row(freeze("--water 800 --sugar 159.8 1 -1.2")) == "-1.200 1.000 799.000 0.13"
+    expect last_row(freeze("--water 800.005 --sugar 159.801 1 -1.2")) == "-1.200 1.000 799.005 0.12"
+  })
+}
+
+test "a temperature that's asked for twice gets two rows" with scenarios {
+  with_tables(() => {
+    rows = freeze("--water 600 --sugar 150 1 -3 -3 -20 -20 -3").stdout.lines()[3..]
+    expect rows.map(row => "{row.words().list()[1]}") == ["300.000", "300.000", "-", "-", "300.000"]
+  })
+}
+
 test "a temperature past a table is refused, and the others are still answered" with scenarios {
   expected = """
     Initial freezing point: -3.000 °C
@@ -195,12 +215,18 @@ type Water = Int where 1 <= it <= 1000
 type Small = Int where 0 <= it <= 30
 type Width = Int where 1 <= it <= 60
 
-// A table that may start above 0, and may be flat or steep anywhere. A rise is in tenths.
-data Shape { starts_late: Bool, first: (Width, Small), more: List<(Width, Small)> }
+// A table whose first concentration and first drop may be above 0, and which may be flat or steep
+// anywhere. A drop or a rise is in tenths.
+data Shape {
+  starts_late: Bool,
+  first_drop: Small,
+  first: (Width, Small),
+  more: List<(Width, Small)>,
+}
 
 fn Shape.rows(self) -> List<(F64, F64)> {
-  var concentration = if @starts_late { 1 } else { 0 }, tenths = 0
-  var rows: List<(F64, F64)> = [(F64(concentration), 0.0)]
+  var concentration = if @starts_late { 1 } else { 0 }, tenths: Int = @first_drop
+  var rows: List<(F64, F64)> = [(F64(concentration), F64(tenths) / 10.0)]
   for (width, rise) in [@first] + @more {
     concentration += width
     tenths += rise

@@ -23,6 +23,11 @@ fn cells(sample: Sample, water: Grams) -> List<Text> {
 }
 
 fn share(ice: Grams, water: Grams) -> Percent {
+  // It's the nearest hundredth of a percent, and a half rounds up.
+  claim (2 * result.units - 1) * water.units
+    <= 20_000 * ice.units
+    < (2 * result.units + 1) * water.units
+
   Percent(100).mul_div_decimal(ice, water, :half_up) else panic("the ice is part of some water")
 }
 
