@@ -21,6 +21,8 @@ None.
 - A number with too many decimal places is refused, never rounded.
 - The initial freezing point, and the coldest temperature in a refusal, are rounded toward warmer.
   So the first never has ice, and the second can always be asked for.
+- The concentration of a mix that starts outside a table is rounded down. If that makes it the
+  table's last, it's given as "just over" that.
 - Exactly half a milligram of ice rounds down. The percentage is of the starting water, and a half
   rounds up.
 - Sugar and salt may be left out, but both tables are always needed, and there must be some water.

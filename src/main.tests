@@ -106,6 +106,16 @@ test "a mix that starts below a table's first row gets no curve" with scenarios 
   })
 }
 
+test "a mix that's barely past a table's end isn't said to be at it" with scenarios {
+  with_tables(() => {
+    // It has 200.0000003 g, which is written as the table's last concentration.
+    expect freeze("--water 300 --sugar 600 1 --sugar 0.001 0.001 -5") == stopped(
+      1,
+      "the mix starts outside the sugar table: it has just over 200 g of sugar equivalent per 100 g of water, and the table covers 0 to 200",
+    )
+  })
+}
+
 test "an impossible amount is refused" with scenarios {
   with_tables(() => {
     expect freeze("--water 0 -5") == stopped(2, "--water has to be more than 0 (see --help)")

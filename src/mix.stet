@@ -50,6 +50,25 @@ pub spec fn StartsOutside.describes(self, drops: DropTable, strength: Ratio) -> 
     }
 }
 
+// A refusal never contradicts itself. Its concentration is written as one that's outside the table,
+// or else as the table's last, which the mix is then just over.
+pub proof fn refused_start_reads_as_outside(
+  outside: StartsOutside,
+  drops: DropTable,
+  strength: Ratio,
+) {
+  require outside.describes(drops, strength), not drops.spans(strength)
+  claim if outside.concentration is some(written) {
+    written < outside.table_start or written >= outside.table_end
+  }
+
+  claim if outside.concentration == outside.table_end {
+    not strength.is_at_most(whole(outside.table_end.units))
+  }
+
+  drop_table.rows_rise(drops.rows)
+}
+
 pub spec fn Solute.strength(self, liquid: Ratio) -> Ratio {
   require liquid.top > 0
 

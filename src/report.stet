@@ -37,7 +37,13 @@ fn refusal(end: TableEnd) -> Text {
 }
 
 pub fn outside_text(outside: StartsOutside) -> Text {
-  amount = if outside.concentration is some(grams) { "{short(grams)} g of" } else { "far too much" }
+  amount = match outside.concentration {
+    // It was rounded down, since a mix that's exactly at the end isn't refused.
+    some(grams) if grams == outside.table_end => "just over {short(grams)} g of"
+    some(grams) => "{short(grams)} g of"
+    none => "far too much"
+  }
+
   "the mix starts outside the {outside.ingredient.name} table: it has "
     + "{amount} {outside.ingredient.measure} per 100 g of water, "
     + "and the table covers {short(outside.table_start)} to {short(outside.table_end)}"

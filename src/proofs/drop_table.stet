@@ -1,6 +1,6 @@
 part of drop_table
 
-proof fn rows_rise(rows: [Row]) {
+pub proof fn rows_rise(rows: [Row]) {
   require is_usable(rows)
   claim every j in 0..rows.size {
     every i in 0..j {
