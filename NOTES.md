@@ -33,6 +33,7 @@ None.
   So there's no ice at the initial freezing point itself.
 - A table whose drop falls as the concentration rises is refused.
 - A table's row for concentration 0 is used as written, even if its drop isn't 0.
-- A table's other columns and blank lines are ignored.
+- A table's other columns and blank lines are ignored. It's refused if it has two columns named
+  `concentration`, or two named `drop`.
 - A refusal names the table that ends first, or the sugar's if both end together. If a mix starts
   outside both, it names the sugar's too.

@@ -14,6 +14,70 @@ test "a table is read as a spreadsheet or a person writes it" {
     == [Row { concentration: 0, drop: 0 }, Row { concentration: 10, drop: 0.6 }]
 }
 
+test "a line of spaces is blank too, and still counts as a line" {
+  expect parse(" \nconcentration,drop\n0,0\n \t\r\n10,0.6\n  ").rows.size == 2
+  expect complaint("concentration,drop\n0,0\n  \n10,-0.6\n") == "drop: can't be negative, on line 4"
+}
+
+test "other columns may share a name, but the table's own two may not" {
+  expect parse("concentration,unit,drop,unit\n0,g,0,C\n10,g,0.6,C\n").rows
+    == [Row { concentration: 0, drop: 0 }, Row { concentration: 10, drop: 0.6 }]
+
+  start = each("", "\u{feff}", "\n")
+  repeated = each("drop", "\"drop\"", "concentration")
+  expect complaint("{start}concentration,drop,{repeated}\n0,0,0\n10,0.6,7\n")
+    .starts_with("two columns have the same name")
+
+  // The CSV reader has its own words for names that only differ in their spaces.
+  expect complaint("concentration,drop, drop\n0,0,0\n10,0.6,7\n").contains("drop: appears twice")
+  expect complaint("concentration, drop, drop\n0,0,0\n10,0.6,7\n")
+    .starts_with("two columns have the same name")
+}
+
+test "another column may be of any length" {
+  expect parse("concentration,drop,note\n0,0,{"x".repeat(1_100_000)}\n10,0.6,\n").rows.size == 2
+}
+
+type Width = Int where 1 <= it <= 100_000_000
+type Rise = Int where 0 <= it <= 10_000_000
+type Blank = no_line | empty_line | spaces
+
+// A row, by the millionths that it adds to the last one, and what's written before it.
+data Step { width: Width, rise: Rise, before: Blank }
+
+data Layout { is_drop_first: Bool, is_padded: Bool, has_notes: Bool, has_crlf: Bool }
+
+fn Layout.line(self, before: Blank, concentration: Str, drop: Str) -> Text {
+  ending = if @has_crlf { "\r\n" } else { "\n" }
+  blank = match before {
+    :no_line => ""
+    :empty_line => ending
+    :spaces => " \t{ending}"
+  }
+
+  (left, right) = if @is_drop_first { (drop, concentration) } else { (concentration, drop) }
+  comma = if @is_padded { " ," } else { "," }
+  note = if @has_notes { `"see 1,2",` } else { "" }
+  "{blank}{note}{left}{comma}{note}{right}{ending}"
+}
+
+test "every row is read exactly, however it's laid out" (
+  first: [Step; 2],
+  more: List<Step>,
+  layout: Layout,
+) {
+  var text = layout.line(:no_line, "concentration", "drop"), rows = List<Row>()
+  var row = Row { concentration: 0, drop: 0 }
+  for step in [first[0], first[1]] + more {
+    row.concentration += Millionths.units(step.width)
+    row.drop += Millionths.units(step.rise)
+    rows.push(row)
+    text.add(layout.line(step.before, short(row.concentration), "{row.drop}"))
+  }
+
+  expect parse(text).rows == rows
+}
+
 test "a table that can't be used is refused with the reason" {
   expect complaint("concentration,drop\n0,0\n") == "a table needs at least two rows"
   expect complaint("concentration,drop\n20,1\n10,2\n")
