@@ -36,6 +36,23 @@ table Exit    | code: u8 {
 
 type Failure { exit: Exit, message: Text }
 
+fn Failure.report(self) -> u8 {
+  io.report(@exit.code, "freezing-curve: {system.unquoted_line(@message)}")
+}
+
+fn write_output(text: Str) {
+  io.write_stdout(text) catch e {
+    fail Failure { exit: :output_lost, message: "the output is incomplete: {e}" }
+  }
+}
+
+// The help is written here because cli's own printing ends with 101 if it's lost.
+fn explain_usage(stop: cli.Error) -> u8 {
+  if stop.reason is not :help { return cli.report(stop) }
+  write_output(stop.help.map(line => "{line}\n").join("")) catch failure { return failure.report() }
+  0
+}
+
 fn read_table(path: Path, name: Str) -> DropTable {
   text = io.read_text(path) catch e { fail Failure { exit: :bad_input, message: "{e.unquoted()}" } }
   table_file.parse(text) catch e {
@@ -86,9 +103,7 @@ fn run(options: Options, recipe: Recipe) {
     Sample { temperature, point: curve.point_at(mix, temperature) }
   })
 
-  io.write_stdout(report.curve_text(mix, samples)) catch e {
-    fail Failure { exit: :output_lost, message: "the output is incomplete: {e}" }
-  }
+  write_output(report.curve_text(mix, samples))
 
   refused = samples.count(sample => sample.point is :past_table(_))
   if refused > 0 {
@@ -99,14 +114,11 @@ fn run(options: Options, recipe: Recipe) {
 
 fn main() -> u8 {
   // Without reject_repeats, an option that isn't a List silently keeps only its last value.
-  options = cli.read<Options>("freezing-curve", reject_repeats: true) catch e {
-    return cli.report(e)
+  options = cli.read<Options>("freezing-curve", reject_repeats: true, prints_help: false) catch e {
+    return explain_usage(e)
   }
 
   recipe = options.recipe() catch e { return cli.report(e) }
-  run(options, recipe) catch failure {
-    return io.report(failure.exit.code, "freezing-curve: {system.unquoted_line(failure.message)}")
-  }
-
+  run(options, recipe) catch failure { return failure.report() }
   0
 }

@@ -1,6 +1,6 @@
 // These tests run the real main on a simulated machine.
 import random
-import server/scenarios { CommandResult, run_command, write_file }
+import server/scenarios { CommandResult, run_command, start_command, write_file }
 import ./model { Dissolved, Model }
 
 fn with_tables(scene: fn()) {
@@ -133,6 +133,18 @@ test "a table that can't be used is named" with scenarios {
       == stopped(2, "none.csv: no such file or folder")
     write_file("salt.csv", "concentration,drop\n0,0\n")
     expect freeze("--water 9 -5") == stopped(2, "salt.csv: a table needs at least two rows")
+  })
+}
+
+test "output that can't be written ends with 3, even if a temperature was refused" with scenarios {
+  asked = each("-5", "-5 -40", "--help")
+  with_tables(() => {
+    process =
+      start_command("--sugar-table sugar.csv --salt-table salt.csv --water 9 --salt 0.1 {asked}")
+    process.close_output()
+    expect process.wait_for_exit(1s) == 3
+    expect process.stderr()
+      == "freezing-curve: the output is incomplete: \"standard output\": it's closed\n"
   })
 }
 
