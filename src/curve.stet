@@ -1,4 +1,6 @@
 // How much of a mix's water is frozen at a temperature.
+must not panic
+
 import ./fraction { Fraction, Ratio, whole }
 import ./mix { Celsius, Grams, Mix, TableEnd, more_liquid_drops_less, tables_reach_least_liquid }
 

@@ -1,3 +1,4 @@
+import ./drop_table { Millionths }
 import ./samples { mix_of, recipe_of, salt_table, sugar_table, table_of }
 
 fn ice_at(sample: Mix, temperature: Celsius) -> Grams? {
@@ -63,4 +64,12 @@ test "the largest amounts don't overflow" {
   most = Grams.units(Int.max_value())
   expect ice_at(mix_of(most, 0, 0), Celsius.units(Int.min_value())) == most
   expect ice_at(mix_of(most, most, 0), -16) == Grams.units(Int.max_value() / 2)
+}
+
+test "the largest drops don't overflow" {
+  most = Millionths.units(Int.max_value())
+  steep = table_of([(0, most), (most, most)])
+  sample = Mix(recipe_of(0.001, 100, 3), steep, steep)
+  expect ice_at(sample, -18_446_744_073_709.551) == 0
+  expect ice_at(sample, -18_446_744_073_709.552) is none
 }

@@ -1,5 +1,7 @@
 // A user's table of freezing point drop by concentration, read along straight lines between its
 // rows. Fractions here count millionths, which are the units of both columns.
+must not panic
+
 import ./fraction { Fraction, Ratio, whole }
 
 part proofs/drop_table
@@ -123,6 +125,22 @@ pub proof fn reads_own_rows(drops: DropTable, at: Int) {
   claim drop.top == drops.rows[at].drop.units * drop.bottom
 
   rows_rise(drops.rows)
+}
+
+// A table gives no drop that's less than its first row's, or more than its last's.
+pub proof fn reads_within_own_drops(drops: DropTable, concentration: Ratio) {
+  require drops.spans(concentration)
+
+  spec drop = drops.reading(concentration)
+  claim whole(drops.rows[0].drop.units).is_at_most(drop)
+  claim drop.is_at_most(whole(drops.last_row().drop.units))
+
+  rows = drops.rows
+  at = drops.stretch(concentration)
+  rows_rise(rows)
+  line_stays_between(rows[at - 1], rows[at], concentration)
+  fraction.order_is_transitive(whole(rows[0].drop.units), whole(rows[at - 1].drop.units), drop)
+  fraction.order_is_transitive(drop, whole(rows[at].drop.units), whole(drops.last_row().drop.units))
 }
 
 // A stronger solution never has a smaller drop.

@@ -1,4 +1,6 @@
 // The command line, the files and the exit codes.
+must only panic explicitly
+
 import cli
 import io
 import system

@@ -1,5 +1,7 @@
 // A mix, and the freezing point of whatever part of its water is still liquid. Fractions here count
 // milligrams of water, nanograms of sugar or salt, and a table's millionths.
+must not panic
+
 import ./drop_table { DropTable, Millionths }
 import ./fraction { Fraction, Ratio, whole }
 
@@ -196,6 +198,7 @@ pub fn Mix.freezing_point(self, liquid: Fraction) -> Celsius {
 
   sugar_drop = @sugar.drops.drop_at(@sugar.concentration(liquid))
   salt_drop = @salt.drops.drop_at(@salt.concentration(liquid))
+  proof drop_fits_a_temperature(self, liquid.value())
   thousandths = sugar_drop.plus(salt_drop).times(Fraction(1, 1000)).floor()
     else panic("two drops from the tables fit in a temperature")
   proof rounding_is_exact(@drop(liquid.value()))

@@ -35,3 +35,23 @@ proof fn solute_drops_less(solute: Solute, less: Ratio, more: Ratio, water: Rati
   fraction.order_is_transitive(solute.strength(more), solute.strength(less), end)
   drop_table.stronger_drops_more(solute.drops, solute.strength(more), solute.strength(less))
 }
+
+proof fn drop_fits_a_temperature(mix: Mix, liquid: Ratio) {
+  require mix.spans(liquid)
+  claim 0 <= mix.drop(liquid).times(Ratio { top: 1, bottom: 1000 }).floor() <= Int.max_value()
+
+  sugar = mix.sugar.drop(liquid)
+  salt = mix.salt.drop(liquid)
+  sugar_most = whole(mix.sugar.drops.last_row().drop.units)
+  salt_most = whole(mix.salt.drops.last_row().drop.units)
+  drop_table.reads_within_own_drops(mix.sugar.drops, mix.sugar.strength(liquid))
+  drop_table.reads_within_own_drops(mix.salt.drops, mix.salt.strength(liquid))
+  prove sugar.top >= 0 and salt.top >= 0
+  fraction.plus_keeps_order(sugar, sugar_most, salt, salt_most)
+  thousandth = Ratio { top: 1, bottom: 1000 }
+  fraction.times_keeps_order(mix.drop(liquid), sugar_most.plus(salt_most), thousandth)
+  fraction.floor_keeps_order(
+    mix.drop(liquid).times(thousandth),
+    sugar_most.plus(salt_most).times(thousandth),
+  )
+}
