@@ -65,8 +65,8 @@ fn find_ice(mix: Mix, temperature: Celsius) -> Grams {
 pub spec fn is_answer(mix: Mix, temperature: Celsius, point: Point) -> Bool {
   match point {
     :past_table(end) => mix.is_past_tables(temperature) and mix.ends_at(end)
-    :settled(ice, _) => not mix.is_past_tables(temperature)
-      and ice <= mix.water
+    :settled(ice, liquid) => not mix.is_past_tables(temperature)
+      and ice.units + liquid.units == mix.water.units
       and every nth in 1..=mix.water.units { is_ice(mix, nth, temperature) == (nth <= ice.units) }
   }
 }
@@ -114,6 +114,40 @@ pub proof fn no_ice_until_freezing_point(mix: Mix, temperature: Celsius, point: 
   prove not is_ice(mix, 1, temperature)
 }
 
+// The answer is within half a milligram of where freezing really stops. Take any exact amount of
+// liquid: the answer isn't further above it than that if it would go on freezing, nor further below
+// it if it wouldn't.
+pub proof fn answer_is_within_half_a_milligram(
+  mix: Mix,
+  temperature: Celsius,
+  point: Point,
+  exact: Ratio,
+) {
+  require is_answer(mix, temperature, point)
+  require mix.spans(exact), exact.is_at_most(whole(mix.water.units))
+  claim if point is :settled(_, liquid) {
+    if mix.is_supercooled(exact, temperature) {
+      not exact.is_at_most(Ratio { top: 2 * liquid.units - 1, bottom: 2 })
+    } else {
+      not Ratio { top: 2 * liquid.units + 1, bottom: 2 }.is_at_most(exact)
+    }
+  }
+
+  if point is :settled(ice, liquid) {
+    last_frozen = halfway_through(mix, ice.units)
+    first_unfrozen = halfway_through(mix, ice.units + 1)
+    if liquid > 0 and exact.is_at_most(first_unfrozen) {
+      more_liquid_drops_less(mix, exact, first_unfrozen)
+      prove not is_ice(mix, ice.units + 1, temperature)
+    }
+
+    if ice > 0 and last_frozen.is_at_most(exact) {
+      prove is_ice(mix, ice.units, temperature)
+      more_liquid_drops_less(mix, last_frozen, exact)
+    }
+  }
+}
+
 // A temperature is refused only if the mix would still be freezing wherever the tables cover it.
 pub proof fn refusal_is_needed(mix: Mix, temperature: Celsius, point: Point, liquid: Ratio) {
   require is_answer(mix, temperature, point), point is :past_table(_)
@@ -135,6 +169,9 @@ pub proof fn coldest_can_be_asked_for(
 ) {
   require is_answer(mix, refused, refusal), is_answer(mix, asked, point)
   claim if refusal is :past_table(end) { (point is :settled(_, _)) == (end.coldest <= asked) }
+
+  // The first refusal's limit applies to the second temperature too.
+  if refusal is :past_table(end) { prove (asked < end.coldest) == mix.is_past_tables(asked) }
 }
 
 // A temperature is answered only if freezing stops inside the tables, or the mix is plain water.
