@@ -6,6 +6,7 @@ import io
 import system
 import ./curve
 import ./drop_table { DropTable, Millionths }
+import ./fraction
 import ./mix { Celsius, Grams, Mix, Recipe, Sugar }
 import ./report { Sample }
 import ./table_file
@@ -92,6 +93,12 @@ fn Options.recipe(self) -> Recipe {
 }
 
 fn read_mix(options: Options, recipe: Recipe) -> Mix {
+  claim if succeeds {
+    result.water == recipe.water
+      and result.sugar.nanograms.value() == mix.sugar_equivalent(recipe.sugars)
+      and result.salt.nanograms.value() == fraction.whole(recipe.salt.units * 1_000_000)
+  }
+
   sugar_table = read_table(options.sugar_table.path(), options.sugar_table.text())
   salt_table = read_table(options.salt_table.path(), options.salt_table.text())
   Mix(recipe, sugar_table, salt_table) catch outside {
@@ -100,6 +107,19 @@ fn read_mix(options: Options, recipe: Recipe) -> Mix {
 }
 
 fn run(options: Options, recipe: Recipe) {
+  // The curve is for the mix that was read, with a row for each temperature, in order.
+  claim before report.curve_text(shown, rows) {
+    rows.map(row => row.temperature) == options.temperatures
+      and any read_mix(_, given) returned loaded { given == recipe and identical(loaded, shown) }
+  }
+
+  // It succeeds only if it has printed that curve and nothing else, and refused no temperature.
+  claim if succeeds {
+    any report.curve_text(_, rows) returned text {
+      io.printed() == text.bytes and every row in rows { row.point is :settled(_, _) }
+    }
+  }
+
   mix = read_mix(options, recipe)
   samples = options.temperatures.map(temperature => {
     Sample { temperature, point: curve.point_at(mix, temperature) }

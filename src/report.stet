@@ -1,4 +1,6 @@
 // The words and the table that the user reads.
+must not panic
+
 import unicode
 import ./curve { Point }
 import ./drop_table { short }
@@ -9,6 +11,9 @@ type Percent = Decimal(2)
 pub data Sample { temperature: Celsius, point: Point }
 
 pub fn curve_text(mix: Mix, samples: [Sample]) -> Text {
+  // No caller can print a row that the proofs in curve.stet don't cover.
+  proved require every sample in samples { curve.is_answer(mix, sample.temperature, sample.point) }
+
   var rows: List<List<Text>> = [["Temperature (°C)", "Ice (g)", "Liquid (g)", "Frozen (%)"]]
   for sample in samples { rows.push(cells(sample, mix.water)) }
   body = unicode.format_table(rows, [:right, :right, :right, :right])
@@ -16,6 +21,9 @@ pub fn curve_text(mix: Mix, samples: [Sample]) -> Text {
 }
 
 fn cells(sample: Sample, water: Grams) -> List<Text> {
+  proved require water > 0
+  proved require if sample.point is :settled(ice, _) { ice <= water }
+
   match sample.point {
     :settled(ice, liquid) => ["{sample.temperature}", "{ice}", "{liquid}", "{share(ice, water)}"]
     :past_table(end) => ["{sample.temperature}", "-", "-", "-", refusal(end)]
@@ -23,6 +31,8 @@ fn cells(sample: Sample, water: Grams) -> List<Text> {
 }
 
 fn share(ice: Grams, water: Grams) -> Percent {
+  proved require water > 0, ice <= water
+
   // It's the nearest hundredth of a percent, and a half rounds up.
   claim (2 * result.units - 1) * water.units
     <= 20_000 * ice.units
