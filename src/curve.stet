@@ -169,9 +169,6 @@ pub proof fn coldest_can_be_asked_for(
 ) {
   require is_answer(mix, refused, refusal), is_answer(mix, asked, point)
   claim if refusal is :past_table(end) { (point is :settled(_, _)) == (end.coldest <= asked) }
-
-  // The first refusal's limit applies to the second temperature too.
-  if refusal is :past_table(end) { prove (asked < end.coldest) == mix.is_past_tables(asked) }
 }
 
 // A temperature is answered only if freezing stops inside the tables, or the mix is plain water.
