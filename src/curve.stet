@@ -55,6 +55,7 @@ fn find_ice(mix: Mix, temperature: Celsius) -> Grams {
     if nth <= least {
       freezes_in_order(mix, nth, least, temperature)
     } else {
+      // If a later one were ice, the first one past the boundary would be too.
       freezes_in_order(mix, least + 1, nth, temperature)
     }
   }

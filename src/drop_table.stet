@@ -139,7 +139,11 @@ pub proof fn reads_within_own_drops(drops: DropTable, concentration: Ratio) {
   at = drops.stretch(concentration)
   rows_rise(rows)
   line_stays_between(rows[at - 1], rows[at], concentration)
+
+  // The drop is between those of its stretch's rows. The lower is no less than the first row's,
   fraction.order_is_transitive(whole(rows[0].drop.units), whole(rows[at - 1].drop.units), drop)
+
+  // and the higher is no more than the last row's.
   fraction.order_is_transitive(drop, whole(rows[at].drop.units), whole(drops.last_row().drop.units))
 }
 

@@ -46,7 +46,6 @@ proof fn drop_fits_a_temperature(mix: Mix, liquid: Ratio) {
   salt_most = whole(mix.salt.drops.last_row().drop.units)
   drop_table.reads_within_own_drops(mix.sugar.drops, mix.sugar.strength(liquid))
   drop_table.reads_within_own_drops(mix.salt.drops, mix.salt.strength(liquid))
-  prove sugar.top >= 0 and salt.top >= 0
   fraction.plus_keeps_order(sugar, sugar_most, salt, salt_most)
   thousandth = Ratio { top: 1, bottom: 1000 }
   fraction.times_keeps_order(mix.drop(liquid), sugar_most.plus(salt_most), thousandth)
