@@ -42,19 +42,42 @@ found by bisection, in exact fractions, and is rounded only at the end, to the n
 Once the options have been read, the recipe has exactly the total of their water, the total of their
 salt, and each of their sugars. It's refused just when there's no water or a total is too large.
 
-For every mix, pair of tables and temperature that the calculation answers or refuses:
+For every mix, pair of tables and temperature:
 - Colder never means less ice, and there's none at or above the initial freezing point.
 - Ice and liquid add up to exactly the starting water.
-- The ice is right to the nearest milligram. A milligram counts as ice just when, halfway through
-  freezing it, the tables cover the liquid and put its freezing point above the temperature.
+- The ice is within half a milligram of where freezing really stops. A milligram counts as ice just
+  when, halfway through freezing it, the tables cover the liquid and put its freezing point above
+  the temperature.
+- The percentage is the nearest hundredth, and a half rounds up.
 - No table is read past either end. A mix is refused just when it starts outside one, and a
   temperature just when the mix would still be freezing at the end of one.
+- A mix's refusal names a table that it's outside, that table's first and last concentrations,
+  and its own, rounded down.
+- A temperature's refusal names the table that ends first, or the sugar's if both end together,
+  and that table's last concentration. The coldest temperature that it gives is answered, and none
+  that's colder is.
 - The search ends, and each round at least halves the range that holds the answer.
+- Neither the calculation nor the report can stop on an overflow or any other internal check.
+
+The report gets one such answer for each temperature, in the order asked. A run that has read
+its options only succeeds if it has printed that report and refused no temperature.
+
+**The proofs start** from the options and the tables' rows as they were read, and **stop** at the
+numbers and names that the report is given. They take Stet's libraries, such as its big integers, on
+trust.
+
+## What's checked on every run
+That no amount, factor or table entry is negative, that there's some water and a temperature, and
+that each number has few enough decimal places.
 
 ## What's only tested
-Reading the options and the CSV, the printed text and percentages, which table a refusal names, and
-the exit codes. The printed curve is compared with a separate model on generated mixes and tables.
-Generated command lines check that splitting and reordering the options never changes the answer,
-and that a bad option is refused wherever it stands. Scripts run a table of 100,000 rows at 10,000
-temperatures, and a mix given in 20,000 amounts. That the program never stops on an internal check,
-such as for an overflow, is also only tested.
+- **Reading the options.** Generated command lines check that splitting and reordering them never
+  changes the answer, and that a bad option is refused wherever it stands.
+- **Reading the tables,** and using each file for its own ingredient. Generated tables, in many
+  layouts, have to be read back exactly. That the CSV reader never stops on an internal check is
+  only tested too.
+- **The printed text.** Each number and each refusal is compared with a separate model, on generated
+  mixes and tables. That the other rows are still printed beside a refusal is tested there too.
+- **The exit codes,** including 3 for a closed pipe and a full disk.
+- **Size.** Scripts run a table of 100,000 rows at 10,000 temperatures, and a mix given in 20,000
+  amounts.
