@@ -63,8 +63,8 @@ The report gets one such answer for each temperature, in the order asked. A run 
 its options only succeeds if it has printed that report and refused no temperature.
 
 **The proofs start** from the options and the tables' rows as they were read, and **stop** at the
-numbers and names that the report is given. They take Stet's libraries, such as its big integers, on
-trust.
+numbers and names that go into the text. Putting each in its place there is only tested. They take
+Stet's libraries, such as its big integers, on trust.
 
 ## What's checked on every run
 That no amount, factor or table entry is negative, that there's some water and a temperature, and
