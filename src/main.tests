@@ -136,6 +136,22 @@ test "a table that can't be used is named" with scenarios {
   })
 }
 
+test "a table whose ditto marks would hide some rows is refused" with scenarios {
+  dittoed = """
+    concentration,drop,source
+    0,0,our lab
+    25,1.5,"
+    50,3.2,"
+    75,5.1,"
+    100,7.2,"
+    """
+  with_tables(() => {
+    write_file("sugar.csv", dittoed)
+    expect freeze("--water 600 --sugar 150 1 -3.2")
+      == stopped(2, "sugar.csv: a quote, such as a ditto mark, joins the rows on lines 3 to 4")
+  })
+}
+
 test "output that can't be written ends with 3, even if a temperature was refused" with scenarios {
   asked = each("-5", "-5 -40", "--help")
   with_tables(() => {
