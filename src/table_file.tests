@@ -78,6 +78,49 @@ test "every row is read exactly, however it's laid out" (
   expect parse(text).rows == rows
 }
 
+// What may be in another column. A spreadsheet writes the first five, and people type the rest.
+table Note    | cell: Str                  | is_valid_csv: Bool {
+  empty       | ""                         | true
+  number      | "2019"                     | true
+  with_commas | `"runs 1, 2, 3"`           | true
+  with_quote  | `"a 5"" pot"`              | true
+  two_lines   | "\"our lab,\nJune, 2019\"" | true
+  ditto       | `"`                        | false
+  unclosed    | `"our lab`                 | false
+  inches      | `a pot of 5"`              | false
+}
+
+// How many other columns there are before the concentration, after it, and after the drop.
+data Columns { before: Int, between: Int, after: Int }
+
+fn Columns.line(self, concentration: Str, drop: Str, note: Note) -> Text {
+  other = ",{note.cell}"
+  "{other.repeat(@before)},{concentration}{other.repeat(@between)},{drop}{other.repeat(@after)}\n".trim_prefix(
+    ","
+  )
+}
+
+test "whatever its other columns hold, a table gives all of its rows or is refused" {
+  columns = Columns { before: each(0..=1), between: each(0..=1), after: each(0..=3) }
+  rows = [0, 1, 2].map(n => Row { concentration: Millionths(10 * n), drop: Millionths(n) })
+  for heading in [Note.empty, :unclosed] {
+    for first in Note.all {
+      for second in Note.all {
+        for third in Note.all {
+          text = columns.line("concentration", "drop", heading)
+            + columns.line("0", "0", first)
+            + columns.line("10", "1", second)
+            + columns.line("20", "2", third)
+          if [heading, first, second, third].all(note => note.is_valid_csv)
+              or complaint(text) == "accepted" {
+            expect (text, parse(text).rows) == (text, rows)
+          }
+        }
+      }
+    }
+  }
+}
+
 test "a table that can't be used is refused with the reason" {
   expect complaint("concentration,drop\n0,0\n") == "a table needs at least two rows"
   expect complaint("concentration,drop\n20,1\n10,2\n")
