@@ -14,6 +14,7 @@ None.
 6. The search closes in steadily on each answer, and always ends.
 7. Every amount that I give is counted, or the run is refused.
 8. The order of my options, and how I split my water or salt among them, never change the curve.
+9. Every row of my tables is used, or the table is refused.
 
 ## Other rules that a user would notice
 - Temperatures are printed in the order given, repeats included. One that's refused keeps its row,
@@ -35,5 +36,7 @@ None.
 - A table's row for concentration 0 is used as written, even if its drop isn't 0.
 - A table's other columns and blank lines are ignored. It's refused if it has two columns named
   `concentration`, or two named `drop`.
+- A quoted note may run over several lines. But if two of them look like rows, with a cell for each
+  column and two numbers, the table is refused, since that's what ditto marks (`"`) do to CSV.
 - A refusal names the table that ends first, or the sugar's if both end together. If a mix starts
   outside both, it names the sugar's too.

@@ -74,8 +74,8 @@ that each number has few enough decimal places.
 - **Reading the options.** Generated command lines check that splitting and reordering them never
   changes the answer, and that a bad option is refused wherever it stands.
 - **Reading the tables,** and using each file for its own ingredient. Generated tables, in many
-  layouts, have to be read back exactly. That the CSV reader never stops on an internal check is
-  only tested too.
+  layouts, have to be read back exactly, and a stray quote in a note must never hide a row. That the
+  CSV reader never stops on an internal check is only tested too.
 - **The printed text.** Each number and each refusal is compared with a separate model, on generated
   mixes and tables. That the other rows are still printed beside a refusal is tested there too.
 - **The exit codes,** including 3 for a closed pipe and a full disk.

@@ -7,21 +7,47 @@ Line is csv.Csv
 
 pub data BadTable { reason: Text }
 
-fn decode_lines(text: Str) -> List<Line> {
-  // The CSV reader only skips a line that's empty. None is removed, so each keeps its number.
-  tidied = text.lines().map(line => if line.is_blank() { "" } else { line }).join("\n")
+// The CSV reader only skips a line that's empty. None is removed, so each keeps its number.
+fn tidy(text: Str) -> Text {
+  text.lines().map(line => if line.is_blank() { "" } else { line }).join("\n")
+}
 
+fn decode_lines(text: Str) -> List<Line> {
   // Other columns may share a name, but it would be a guess to choose between two of the table's.
-  var header = csv.reader(tidied, ',')
+  var header = csv.reader(text, ',')
   _ = header.next()
   is_ambiguous =
     ["concentration", "drop"].any(name => header.row.count(cell => cell.trim() == name) > 1)
   header_rules = csv.HeaderRules { duplicate_names: if is_ambiguous { :reject } else { :first } }
   options = csv.Options { header_rules, max_row_bytes: text.size }  // No row is too long.
-  csv.decode_with<Line>(tidied, options, records: csv.RecordOptions { trim_cells: true })
+  csv.decode_with<Line>(text, options, records: csv.RecordOptions { trim_cells: true })
 }
 
-pub fn parse(text: Str) -> DropTable {
+// Whether a line would pass for a row by itself, if its quotes were ordinary text.
+fn looks_like_row(line: Str, width: Int) -> Bool {
+  cells = line.split(',').list()
+  cells.size >= width and cells.count(cell => cell.trim().to_float() is not none) >= 2
+}
+
+// Two ditto marks are valid CSV for one cell that holds all the text between them. So a quoted cell
+// may run over several lines, but not from one row into another.
+fn check_rows_are_apart(text: Str) {
+  var reader = csv.reader(text, ','), rows_allowed = 0  // The header has no row in it.
+  while reader.next() catch _ { panic("the text has already been read as CSV") } {
+    written = reader.row.map(cell => if cell.has('\n') { "\"{cell}\"" } else { cell }).join(",")
+    lines = written.lines()
+    rows = lines.count(line => looks_like_row(line, reader.row.size))
+    if lines.size > 1 and rows > rows_allowed {
+      span = "{reader.line} to {reader.line + lines.size - 1}"
+      fail BadTable { reason: "a quote, such as a ditto mark, joins the rows on lines {span}" }
+    }
+
+    rows_allowed = 1
+  }
+}
+
+pub fn parse(file: Str) -> DropTable {
+  text = tidy(file)
   lines = decode_lines(text) catch e {
     line = match e {
       csv.ParseError(error) => error.line
@@ -32,6 +58,7 @@ pub fn parse(text: Str) -> DropTable {
     fail BadTable { reason: "{e}{hint}" }
   }
 
+  check_rows_are_apart(text)
   rows = lines.map(line => Row { concentration: line.concentration, drop: line.drop })
   DropTable(rows) catch flaw { fail BadTable { reason: describe(flaw) } }
 }

@@ -121,6 +121,13 @@ test "whatever its other columns hold, a table gives all of its rows or is refus
   }
 }
 
+test "rows that a quote joins are named by their lines" {
+  joined = "a quote, such as a ditto mark, joins the rows on lines"
+  start = "\nsource,concentration,drop,note\n,0,0,\"on two\nlines\"\n"
+  row = each(`,10,1,"`, `"Smith, J", 10, 1,"`, `,"10","1","`)
+  expect complaint("{start}{row}\n\n,20,2,\"\n") == "{joined} 5 to 7"
+}
+
 test "a table that can't be used is refused with the reason" {
   expect complaint("concentration,drop\n0,0\n") == "a table needs at least two rows"
   expect complaint("concentration,drop\n20,1\n10,2\n")
