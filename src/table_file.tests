@@ -19,6 +19,18 @@ test "a line of spaces is blank too, and still counts as a line" {
   expect complaint("concentration,drop\n0,0\n  \n10,-0.6\n") == "drop: can't be negative, on line 4"
 }
 
+test "a spreadsheet's blank row is ignored above the header too" {
+  expect complaint(",,\n,concentration,drop\n,0,0\n,,\n,10,0.6\n") == "accepted"
+  expect complaint("concentration, drop\n0, 0\n , \n10, 0.6\n") == "accepted"
+  expect complaint(",\nconcentration,drop\n0,0\n,\n10,-0.6\n")
+    == "drop: can't be negative, on line 5"
+}
+
+test "a wrong header below a blank line is refused with the one that's wanted" {
+  expect complaint("\n0,0\n10,0.6\n")
+    .ends_with("on line 2 (the header should be `concentration,drop`)")
+}
+
 test "other columns may share a name, but the table's own two may not" {
   expect parse("concentration,unit,drop,unit\n0,g,0,C\n10,g,0.6,C\n").rows
     == [Row { concentration: 0, drop: 0 }, Row { concentration: 10, drop: 0.6 }]
