@@ -52,7 +52,7 @@ test "another column may be of any length" {
 
 type Width = Int where 1 <= it <= 100_000_000
 type Rise = Int where 0 <= it <= 10_000_000
-type Blank = no_line | empty_line | spaces
+type Blank = no_line | empty_line | spaces | commas | commas_and_spaces
 
 // A row, by the millionths that it adds to the last one, and what's written before it.
 data Step { width: Width, rise: Rise, before: Blank }
@@ -65,6 +65,8 @@ fn Layout.line(self, before: Blank, concentration: Str, drop: Str) -> Text {
     :no_line => ""
     :empty_line => ending
     :spaces => " \t{ending}"
+    :commas => ",{ending}"
+    :commas_and_spaces => " , ,\t,{ending}"
   }
 
   (left, right) = if @is_drop_first { (drop, concentration) } else { (concentration, drop) }
@@ -74,11 +76,12 @@ fn Layout.line(self, before: Blank, concentration: Str, drop: Str) -> Text {
 }
 
 test "every row is read exactly, however it's laid out" (
+  above: Blank,
   first: [Step; 2],
   more: List<Step>,
   layout: Layout,
 ) {
-  var text = layout.line(:no_line, "concentration", "drop"), rows = List<Row>()
+  var text = layout.line(above, "concentration", "drop"), rows = List<Row>()
   var row = Row { concentration: 0, drop: 0 }
   for step in [first[0], first[1]] + more {
     row.concentration += Millionths.units(step.width)
@@ -151,6 +154,16 @@ test "a table that can't be used is refused with the reason" {
 test "a missing header is refused with the one that's wanted" {
   text = each("", "0,0\n10,0.6\n", "1,0\n10,0.6\n")
   expect complaint(text).ends_with("on line 1 (the header should be `concentration,drop`)")
+}
+
+test "a blank line above a table changes only the line that its refusal names" (
+  above: Blank,
+  layout: Layout,
+) {
+  (left, right) = each(("0", "0"), ("concentration", "dorp"), ("Concentration", "Drop"))
+  at_top = complaint(layout.line(:no_line, left, right))
+  expected = if above is :no_line { at_top } else { at_top.replace("line 1", "line 2") }
+  expect complaint(layout.line(above, left, right)) == expected
 }
 
 test "a bad cell is refused with its line" {
