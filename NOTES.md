@@ -34,8 +34,8 @@ None.
   So there's no ice at the initial freezing point itself.
 - A table whose drop falls as the concentration rises is refused.
 - A table's row for concentration 0 is used as written, even if its drop isn't 0.
-- A table's other columns and blank lines are ignored. It's refused if it has two columns named
-  `concentration`, or two named `drop`.
+- A table's other columns and blank lines are ignored, and a line of commas is blank. It's refused
+  if it has two columns named `concentration`, or two named `drop`.
 - A quoted note may run over several lines. But if two of them look like rows, with a cell for each
   column and two numbers, the table is refused, since that's what ditto marks (`"`) do to CSV.
 - A refusal names the table that ends first, or the sugar's if both end together. If a mix starts

@@ -7,9 +7,13 @@ Line is csv.Csv
 
 pub data BadTable { reason: Text }
 
-// The CSV reader only skips a line that's empty. None is removed, so each keeps its number.
+// A spreadsheet saves a blank row as commas.
+fn is_blank_row(line: Str) -> Bool { line.split(',').all(cell => cell.is_blank()) }
+
+// The CSV reader only skips a line wherever it stands if it's empty. None is removed, so each
+// keeps its number.
 fn tidy(text: Str) -> Text {
-  text.lines().map(line => if line.is_blank() { "" } else { line }).join("\n")
+  text.lines().map(line => if is_blank_row(line) { "" } else { line }).join("\n")
 }
 
 fn decode_lines(text: Str) -> List<Line> {
@@ -54,7 +58,8 @@ pub fn parse(file: Str) -> DropTable {
       csv.RecordError(error) => error.line
     }
 
-    hint = if line == 1 { " (the header should be `concentration,drop`)" } else { "" }
+    header_line = text.skip(0, "\n") + 1
+    hint = if line <= header_line { " (the header should be `concentration,drop`)" } else { "" }
     fail BadTable { reason: "{e}{hint}" }
   }
 
