@@ -14,6 +14,14 @@ test "a table is read as a spreadsheet or a person writes it" {
     == [Row { concentration: 0, drop: 0 }, Row { concentration: 10, drop: 0.6 }]
 }
 
+test "lines may end as Python on Windows or Excel on a Mac ends them" {
+  ending = each("\r\r\n", "\r")
+  start = "concentration,drop{ending}0,0{ending} {ending}"
+  expect parse("{start}10,0.6{each(ending, "")}").rows
+    == [Row { concentration: 0, drop: 0 }, Row { concentration: 10, drop: 0.6 }]
+  expect complaint("{start}10,-0.6{ending}") == "drop: can't be negative, on line 4"
+}
+
 test "a line of spaces is blank too, and still counts as a line" {
   expect parse(" \nconcentration,drop\n0,0\n \t\r\n10,0.6\n  ").rows.size == 2
   expect complaint("concentration,drop\n0,0\n  \n10,-0.6\n") == "drop: can't be negative, on line 4"
