@@ -65,10 +65,17 @@ type Blank = no_line | empty_line | spaces | commas | commas_and_spaces
 // A row, by the millionths that it adds to the last one, and what's written before it.
 data Step { width: Width, rise: Rise, before: Blank }
 
-data Layout { is_drop_first: Bool, is_padded: Bool, has_notes: Bool, has_crlf: Bool }
+table Ending | chars: Str {
+  lf         | "\n"
+  cr_lf      | "\r\n"
+  cr_cr_lf   | "\r\r\n"
+  cr         | "\r"
+}
+
+data Layout { is_drop_first: Bool, is_padded: Bool, has_notes: Bool, ending: Ending }
 
 fn Layout.line(self, before: Blank, concentration: Str, drop: Str) -> Text {
-  ending = if @has_crlf { "\r\n" } else { "\n" }
+  ending = @ending.chars
   blank = match before {
     :no_line => ""
     :empty_line => ending
@@ -148,7 +155,8 @@ test "rows that a quote joins are named by their lines" {
   joined = "a quote, such as a ditto mark, joins the rows on lines"
   start = "\nsource,concentration,drop,note\n,0,0,\"on two\nlines\"\n"
   row = each(`,10,1,"`, `"Smith, J", 10, 1,"`, `,"10","1","`)
-  expect complaint("{start}{row}\n\n,20,2,\"\n") == "{joined} 5 to 7"
+  text = "{start}{row}\n\n,20,2,\"\n".replace("\n", each(Ending.all).chars)
+  expect complaint(text) == "{joined} 5 to 7"
 }
 
 test "a table that can't be used is refused with the reason" {
