@@ -10,9 +10,10 @@ pub data BadTable { reason: Text }
 // A spreadsheet saves a blank row as commas.
 fn is_blank_row(line: Str) -> Bool { line.split(',').all(cell => cell.is_blank()) }
 
-// The CSV reader only skips a line wherever it stands if it's empty. None is removed, so each
-// keeps its number.
-fn tidy(text: Str) -> Text {
+// Ends every line in LF, even inside quotes, and empties the blank ones so that the CSV reader
+// skips them. None is removed, so each keeps its number.
+fn tidy(file: Str) -> Text {
+  text = file.replace("\r\r\n", "\n").replace("\r\n", "\n").replace("\r", "\n")
   text.lines().map(line => if is_blank_row(line) { "" } else { line }).join("\n")
 }
 
