@@ -136,6 +136,16 @@ test "a table that can't be used is named" with scenarios {
   })
 }
 
+test "a table's other columns needn't be UTF-8" with scenarios {
+  // As Excel on Windows saves °C, crème and café.
+  latin_1: List<u8> = "concentration,°C,drop,note\r\n0,crème,0,\r\n50,café,3,café\r\n".char_list()
+    .map(c => u8(Int(c)))
+  with_tables(() => {
+    write_file("sugar.csv", latin_1)
+    expect last_row(freeze("--water 600 --sugar 150 1 -3")) == "-3.000 300.000 300.000 50.00"
+  })
+}
+
 test "a table whose ditto marks would hide some rows is refused" with scenarios {
   dittoed = """
     concentration,drop,source
