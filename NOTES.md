@@ -36,7 +36,8 @@ None.
 - A table's row for concentration 0 is used as written, even if its drop isn't 0.
 - A table's other columns and blank lines are ignored, and a line of commas is blank. It's refused
   if it has two columns named `concentration`, or two named `drop`.
-- A table's lines may end in LF, CR LF, CR CR LF or CR.
+- A table's lines may end in LF, CR LF, CR CR LF or CR. Its other columns may be in UTF-8 or in an
+  older encoding such as Windows-1252, but a file in UTF-16 is refused.
 - A quoted note may run over several lines. But if two of them look like rows, with a cell for each
   column and two numbers, the table is refused, since that's what ditto marks (`"`) do to CSV.
 - A refusal names the table that ends first, or the sugar's if both end together. If a mix starts

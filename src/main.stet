@@ -56,8 +56,16 @@ fn explain_usage(stop: cli.Error) -> u8 {
   0
 }
 
+// All that a table needs is ASCII, so its notes may be in any encoding that extends ASCII. A zero
+// byte shows that the file is something else, such as UTF-16 or a workbook.
+fn read_as_text(path: Path) -> Text {
+  contents = io.read(path)
+  if contents.has(0) and contents.utf8() is none { fail io.error(path, :not_utf8) }
+  contents.utf8_lossy()
+}
+
 fn read_table(path: Path, name: Str) -> DropTable {
-  text = io.read_text(path) catch e { fail Failure { exit: :bad_input, message: "{e.unquoted()}" } }
+  text = read_as_text(path) catch e { fail Failure { exit: :bad_input, message: "{e.unquoted()}" } }
   table_file.parse(text) catch e {
     fail Failure { exit: :bad_input, message: "{name}: {e.reason}" }
   }

@@ -146,6 +146,23 @@ test "a table's other columns needn't be UTF-8" with scenarios {
   })
 }
 
+test "a byte that isn't UTF-8 is never dropped from a number" with scenarios {
+  with_tables(() => {
+    write_file("sugar.csv", concat(["concentration,drop\n0,0\n200,1", [0xb7], "6\n"]))
+    expect freeze("--water 9 -5")
+      == stopped(2, "sugar.csv: drop: must be a number with at most 6 decimal places, on line 3")
+  })
+}
+
+test "a table in UTF-16 is refused for its encoding" with scenarios {
+  var utf_16: List<u8> = [0xff, 0xfe]
+  for byte in "concentration,drop\n0,0\n200,16\n".bytes { utf_16.put_le16(byte) }
+  with_tables(() => {
+    write_file("sugar.csv", utf_16)
+    expect freeze("--water 9 -5") == stopped(2, "sugar.csv: it isn't UTF-8 text")
+  })
+}
+
 test "a table whose ditto marks would hide some rows is refused" with scenarios {
   dittoed = """
     concentration,drop,source
