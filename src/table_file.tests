@@ -151,6 +151,11 @@ test "whatever its other columns hold, a table gives all of its rows or is refus
   }
 }
 
+test "a note of several lines may have numbers in it, if no line could be a row" {
+  note = each("runs:\n0.59, 0.61", "runs:\n0.59\n0.61", "see\nSmith, Jones, 2019, table 4")
+  expect parse("concentration,drop,note\n0,0,\n10,0.6,\"{note}\n\"\n").rows.size == 2
+}
+
 test "rows that a quote joins are named by their lines" {
   joined = "a quote, such as a ditto mark, joins the rows on lines"
   start = "\nsource,concentration,drop,note\n,0,0,\"on two\nlines\"\n"
