@@ -1,7 +1,18 @@
 # Notes
 
 ## Open questions about the spec
-None.
+Each of these is a likely slip that gets a wrong curve with no warning, since it's also valid input.
+The figures use the tables in example/.
+- **Should a sugar's factor of 0 be refused?** Today it's accepted, for an ingredient that doesn't
+  lower the freezing point. But if the factor is forgotten, as in `--water 630 --sugar 185 0 -3 -5`,
+  the temperature 0 becomes the factor, and the mix is 100% frozen at -3 °C and not 37.60%.
+- **Should temperatures need an option of their own?** Today any number that's left over is one. So
+  `--salt 4 6` is 4 g of salt and a row for 6 °C, and `--sugar 150 1 20 1.9` is one sugar and two
+  rows. Printing the mix's totals above the curve would also show this slip and the one above.
+- **Should one file be refused as both tables?** Today it's accepted, so the salt is read from the
+  sugar's table.
+- **Should a table be refused if its drop at concentration 0 isn't 0?** Today that row is used as
+  written. So a salt table that begins `0,0.5` lowers an unsalted mix's freezing point by 0.5 °C.
 
 ## Rules that must always hold
 1. Colder never means less ice.
@@ -33,9 +44,11 @@ None.
 - Where a flat stretch of a table lets many amounts of ice fit one temperature, the least is given.
   So there's no ice at the initial freezing point itself.
 - A table whose drop falls as the concentration rises is refused.
-- A table's row for concentration 0 is used as written, even if its drop isn't 0.
 - A table's other columns and blank lines are ignored, and a line of commas is blank. It's refused
   if it has two columns named `concentration`, or two named `drop`.
+- A table's row is refused if it has only a note, or more or fewer cells than the header.
+- A number in a table may have a negative exponent, as in 6e-05, but not a positive one. A number in
+  an option may have either.
 - A table's lines may end in LF, CR LF, CR CR LF or CR. Its other columns may be in UTF-8 or in an
   older encoding such as Windows-1252, but a file in UTF-16 is refused.
 - A quoted note may run over several lines. But if two of them look like rows, with a cell for each
