@@ -60,8 +60,8 @@ For every mix, pair of tables and temperature:
 - Neither the calculation nor the report can stop on an overflow or any other internal check.
 
 The report gets one such answer for each temperature, in the order asked. A run that has read
-its options only counts as a success if it has printed that report and refused no temperature. Giving
-it the right exit code is only tested.
+its options only counts as a success if it has printed that report and refused no temperature.
+Giving it the right exit code is only tested.
 
 **The proofs start** from the options and the tables' rows as they were read, and **stop** at the
 numbers and names that go into the text. Putting each in its place there is only tested. They take
