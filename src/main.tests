@@ -268,6 +268,31 @@ test "a table can't be given twice, even as the same file" with scenarios {
   })
 }
 
+test "a factor of 0 is refused, since it may be a temperature" with scenarios {
+  grams = each("185", "0")
+  zero = each("0", "0.0", "-0", "+.0", "0.0000000", "0e3", "0E-9")
+  with_example_tables(() => {
+    expect freeze("--water 630 --sugar {grams} {zero} -3 -5")
+      == stopped(2, "--sugar: a factor has to be more than 0. Was it left out? (see --help)")
+  })
+}
+
+test "a sugar may weigh 0 g, and have any factor above 0" with scenarios {
+  expected = """
+    Initial freezing point: -1.796 °C
+
+    Temperature (°C)  Ice (g)  Liquid (g)  Frozen (%)
+               0.000    0.000     630.000        0.00
+              -3.000  236.875     393.125       37.60
+              -5.000  378.929     251.071       60.15
+
+    """
+  with_example_tables(() => {
+    expect freeze("--water 630 --sugar 185 1 --sugar 0 1.9 --sugar 40 0.000001 0 -3 -5")
+      == CommandResult { stdout: expected }
+  })
+}
+
 test "the help says which options add up" with scenarios {
   with_tables(() => {
     lines = run_command("--help").stdout.lines()
