@@ -10,8 +10,11 @@ part table_end, proofs/mix
 pub type Grams = Decimal(3) where it >= 0, "can't be negative"
 pub type Celsius = Decimal(3)
 
-// The factor is the grams of ordinary sugar that a gram of this sugar acts like.
-pub data Sugar { grams: Grams, factor: Millionths }
+// The grams of ordinary sugar that a gram of another sugar acts like. On the command line, a 0 is
+// likely to be the first temperature, after a factor that was forgotten.
+pub type Factor = Millionths where it > 0, "a factor has to be more than 0. Was it left out?"
+
+pub data Sugar { grams: Grams, factor: Factor }
 
 pub data Recipe { water: Grams, sugars: List<Sugar>, salt: Grams }
   where water > 0, "a mix needs some water"
@@ -107,6 +110,13 @@ pub spec fn sugar_equivalent(sugars: [Sugar]) -> Ratio {
   claim result.top >= 0
 
   whole(sugars.sum(sugar => sugar.grams.units * sugar.factor.units))
+}
+
+// No sugar that weighs anything counts for nothing, wherever it's listed.
+pub proof fn every_sugar_counts(earlier: [Sugar], sugar: Sugar, later: [Sugar]) {
+  require sugar.grams > 0
+  claim not sugar_equivalent(earlier + [sugar] + later)
+    .is_at_most(sugar_equivalent(earlier + later))
 }
 
 fn weigh_sugars(sugars: [Sugar]) -> Fraction {
