@@ -3,12 +3,6 @@
 ## Open questions about the spec
 Each of these is a likely slip that gets a wrong curve with no warning, since it's also valid input.
 The figures use the tables in example/.
-- **Should a sugar's factor of 0 be refused?** Today it's accepted, for an ingredient that doesn't
-  lower the freezing point. But if the factor is forgotten, as in `--water 630 --sugar 185 0 -3 -5`,
-  the temperature 0 becomes the factor, and the mix is 100% frozen at -3 °C and not 37.60%.
-- **Should temperatures need an option of their own?** Today any number that's left over is one. So
-  `--salt 4 6` is 4 g of salt and a row for 6 °C, and `--sugar 150 1 20 1.9` is one sugar and two
-  rows. Printing the mix's totals above the curve would also show this slip and the one above.
 - **Should one file be refused as both tables?** Today it's accepted, so the salt is read from the
   sugar's table.
 - **Should a table be refused if its drop at concentration 0 isn't 0?** Today that row is used as
@@ -26,8 +20,12 @@ The figures use the tables in example/.
 7. Every amount that I give is counted, or the run is refused.
 8. The order of my options, and how I split my water or salt among them, never change the curve.
 9. Every row of my tables is used, or the table is refused.
+10. A sugar that I list is never counted with a factor of 0.
 
 ## Other rules that a user would notice
+- A factor of 0 is a bad option, even for 0 g, and the message asks whether it was left out. An
+  amount of 0 g is fine.
+- Temperatures have no option of their own. Any number that's left over is one.
 - Temperatures are printed in the order given, repeats included. One that's refused keeps its row,
   and the others are still answered.
 - A number with too many decimal places is refused, never rounded.

@@ -23,7 +23,7 @@ Build it with `stet release -o out/freezing-curve`. Then:
   `--salt 4 --salt 6` is `--salt 10`. An amount may be 0, but the total water has to be more than 0.
   Neither total can be over 9223372036854775.807 g, which is the most for a single amount.
 - **`--sugar GRAMS FACTOR`** is given once for each sugar, lactose included, and the sugars add up
-  too. The factor is the grams of ordinary sugar that one gram of it acts like.
+  too. The factor is the grams of ordinary sugar that one gram of it acts like, and is more than 0.
 - **`--sugar-table` and `--salt-table`** are each given exactly once.
 - **A table** is CSV with the header `concentration,drop`: grams per 100 g of *water*, and °C of
   drop as a positive number. It needs two rows or more. Concentrations have to rise, and drops
@@ -33,6 +33,12 @@ Build it with `stet release -o out/freezing-curve`. Then:
   so a mix with no salt is outside a salt table that starts above 0, and is refused.
 - **The exit code** is 0 if every temperature was answered, 1 if the mix or a temperature was
   outside the tables, 2 for a bad option or table, and 3 if the output couldn't be written.
+
+Some slips can't be told from what was meant:
+- Any number that's left over is a temperature. So `--salt 4 6` is 4 g of salt, and asks for a row
+  at 6 °C.
+- A forgotten factor isn't caught if a temperature above 0 follows the grams. `--sugar 185 4 -3` is
+  a sugar with a factor of 4, at -3 °C.
 
 ## How it works
 Each table is read along straight lines between its rows, and the two drops are added. The ice is

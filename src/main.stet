@@ -5,20 +5,20 @@ import cli
 import io
 import system
 import ./curve
-import ./drop_table { DropTable, Millionths }
+import ./drop_table { DropTable }
 import ./fraction
-import ./mix { Celsius, Grams, Mix, Recipe, Sugar }
+import ./mix { Celsius, Factor, Grams, Mix, Recipe, Sugar }
 import ./report { Sample }
 import ./table_file
 
 // Prints how much of an ice cream mix's water is frozen at each temperature.
 data Options {
-  water: Waters,                     // water in the mix; amounts add up
-  sugar: List<(Grams, Millionths)>,  // one sugar, and its factor to ordinary sugar; sugars add up
-  salt: List<Grams>,                 // salt in the mix, if any; amounts add up
-  sugar_table: cli.File,             // CSV of concentration (g per 100 g of water) and drop (°C)
-  salt_table: cli.File,              // the same for salt
-  temperatures: Temperatures,        // in °C, such as -5 -10 -18
+  water: Waters,                 // water in the mix; amounts add up
+  sugar: List<(Grams, Factor)>,  // one sugar, and its factor to ordinary sugar; sugars add up
+  salt: List<Grams>,             // salt in the mix, if any; amounts add up
+  sugar_table: cli.File,         // CSV of concentration (g per 100 g of water) and drop (°C)
+  salt_table: cli.File,          // the same for salt
+  temperatures: Temperatures,    // in °C, such as -5 -10 -18
 }
 
 type Waters = List<Grams> where it.size > 0

@@ -293,6 +293,14 @@ test "a sugar may weigh 0 g, and have any factor above 0" with scenarios {
   })
 }
 
+test "a number that's left over is a temperature, and one that follows a sugar's grams is its factor"
+    with scenarios {
+  with_example_tables(() => {
+    expect last_row(freeze("--water 630 --salt 4 6")) == "6.000 0.000 630.000 0.00"
+    expect freeze("--water 630 --sugar 185 4 -3") == freeze("--water 630 --sugar 740 1 -3")
+  })
+}
+
 test "the help says which options add up" with scenarios {
   with_tables(() => {
     lines = run_command("--help").stdout.lines()
@@ -303,6 +311,7 @@ test "the help says which options add up" with scenarios {
 
 type Water = Int where 1 <= it <= 1000
 type Small = Int where 0 <= it <= 30
+type FactorTenths = Int where 1 <= it <= 30
 type Width = Int where 1 <= it <= 60
 
 // A table whose first concentration and first drop may be above 0, and which may be flat or steep
@@ -368,7 +377,7 @@ fn expect_row(line: Str, model: Model, temperature: F64) {
 
 test "the printed curve agrees with a model" (
   water: Water,
-  sugars: [(Small, Small); 2],
+  sugars: [(Small, FactorTenths); 2],
   salt: Small,
   sugar_shape: Shape,
   salt_shape: Shape,
@@ -413,7 +422,11 @@ test "the printed curve agrees with a model" (
 
 type WaterMilligrams = Int where 0 <= it <= 400_000
 type SaltMilligrams = Int where 0 <= it <= 3000
-type Added = water(WaterMilligrams) | salt(SaltMilligrams) | sugar(grams: Small, tenths: Small)
+
+type Added =
+  | water(WaterMilligrams)
+  | salt(SaltMilligrams)
+  | sugar(grams: Small, tenths: FactorTenths)
 
 fn as_grams(milligrams: Int) -> Text { "{milligrams / 1000}.{(milligrams % 1000).zero_pad(3)}" }
 
@@ -465,6 +478,8 @@ table BadOption    | option: Str     | value: Str {
   negative_water   | "--water"       | "-0.001"
   negative_salt    | "--salt"        | "-0.001"
   negative_sugar   | "--sugar"       | "-1 1"
+  negative_factor  | "--sugar"       | "1 -1"
+  zero_factor      | "--sugar"       | "1 0"
   too_fine_water   | "--water"       | "1.0005"
   too_fine_salt    | "--salt"        | "1.0005"
   unreadable_water | "--water"       | "some"
