@@ -301,6 +301,41 @@ test "a number that's left over is a temperature, and one that follows a sugar's
   })
 }
 
+fn same_tables_refusal() -> CommandResult {
+  stopped(2, "--sugar-table and --salt-table have the same rows, but each needs its own table")
+}
+
+test "one table is refused as both, in one file or two, whatever the mix" with scenarios {
+  salt_file = each("sugar.csv", "./sugar.csv", "copy.csv")
+  mix = each("--sugar 185 1 --salt 6", "--sugar 185 1", "", "--sugar 9000 1")
+  with_example_tables(() => {
+    write_file(
+      "copy.csv",
+      "drop,note,concentration\n0.0,copy,0\n1.50,,25\n3.20,,50\n5.10,,75\n7.20,,100\n11.40,,150\n15.60,,200.0\n",
+    )
+    expect run_command("--water 630 {mix} -3 --sugar-table sugar.csv --salt-table {salt_file}")
+      == same_tables_refusal()
+  })
+}
+
+test "tables that differ in one number, or by one row, are accepted" with scenarios {
+  end = each("200,15.600001\n", "200.000001,15.6\n", "", "200,15.6\n250,20\n")
+  expected = """
+    Initial freezing point: -1.853 °C
+
+    Temperature (°C)  Ice (g)  Liquid (g)  Frozen (%)
+              -3.000  225.625     404.375       35.81
+
+    """
+  with_example_tables(() => {
+    write_file(
+      "salt.csv",
+      "concentration,drop\n0,0\n25,1.5\n50,3.2\n75,5.1\n100,7.2\n150,11.4\n{end}",
+    )
+    expect freeze("--water 630 --sugar 185 1 --salt 6 -3") == CommandResult { stdout: expected }
+  })
+}
+
 test "the help says which options add up" with scenarios {
   with_tables(() => {
     lines = run_command("--help").stdout.lines()
