@@ -32,9 +32,10 @@ pub type Solute {
 }
   claim @nanograms.value().top >= 0
 
-// A recipe that starts inside both of its tables.
+// A recipe that starts inside both of its tables, which are never the same table.
 pub type Mix { pub readonly water: Grams, pub readonly sugar: Solute, pub readonly salt: Solute }
   claim @sugar.ingredient is :sugar and @salt.ingredient is :salt
+  claim @sugar.drops.rows != @salt.drops.rows
   claim @spans(whole(@water.units))
 
 // The concentration is rounded down, and is none if it's too large to write.
