@@ -3,8 +3,6 @@
 ## Open questions about the spec
 Each of these is a likely slip that gets a wrong curve with no warning, since it's also valid input.
 The figures use the tables in example/.
-- **Should one file be refused as both tables?** Today it's accepted, so the salt is read from the
-  sugar's table.
 - **Should a table be refused if its drop at concentration 0 isn't 0?** Today that row is used as
   written. So a salt table that begins `0,0.5` lowers an unsalted mix's freezing point by 0.5 °C.
 
@@ -13,14 +11,16 @@ The figures use the tables in example/.
 2. There's no ice above the mix's initial freezing point.
 3. Ice and liquid add up to all the water that I gave.
 4. My tables are never extended. A mix that starts outside them is refused, and so is a temperature
-   that would concentrate it past their end, with the reason. Nothing that they cover is refused.
+   that would concentrate it past their end, with the reason. Once the options and tables are
+   accepted, nothing that they cover is refused.
 5. The ice is the amount at which the sugar's drop and the salt's add up to the temperature that I
    asked for, to the nearest milligram.
 6. The search closes in steadily on each answer, and always ends.
 7. Every amount that I give is counted, or the run is refused.
 8. The order of my options, and how I split my water or salt among them, never change the curve.
 9. Every row of my tables is used, or the table is refused.
-10. A sugar that I list is never counted with a factor of 0.
+10. A sugar that I list is never counted with a factor of 0, and no curve comes from one table used
+    for both sugar and salt.
 
 ## Other rules that a user would notice
 - A factor of 0 is a bad option, even for 0 g, and the message asks whether it was left out. An
@@ -41,6 +41,8 @@ The figures use the tables in example/.
   above 0, and the same goes for sugar.
 - Where a flat stretch of a table lets many amounts of ice fit one temperature, the least is given.
   So there's no ice at the initial freezing point itself.
+- Two tables with exactly the same rows are refused, whatever the mix, and whether they're one file
+  or two. Only the numbers count. Tables that differ in any number, or by a row, are accepted.
 - A table whose drop falls as the concentration rises is refused.
 - A table's other columns and blank lines are ignored, and a line of commas is blank. It's refused
   if it has two columns named `concentration`, or two named `drop`.

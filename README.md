@@ -24,7 +24,7 @@ Build it with `stet release -o out/freezing-curve`. Then:
   Neither total can be over 9223372036854775.807 g, which is the most for a single amount.
 - **`--sugar GRAMS FACTOR`** is given once for each sugar, lactose included, and the sugars add up
   too. The factor is the grams of ordinary sugar that one gram of it acts like, and is more than 0.
-- **`--sugar-table` and `--salt-table`** are each given exactly once.
+- **`--sugar-table` and `--salt-table`** are each given exactly once, and can't have the same rows.
 - **A table** is CSV with the header `concentration,drop`: grams per 100 g of *water*, and °C of
   drop as a positive number. It needs two rows or more. Concentrations have to rise, and drops
   can't fall. These numbers and the factors have up to 6 decimal places. The tables in example/ are

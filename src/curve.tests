@@ -55,7 +55,7 @@ test "a row for concentration 0 is used as written, even if its drop isn't 0" {
   // With 150 g of liquid, the sugar gives 7 degrees and the salt 1.7.
   expect ice_at(Mix(recipe_of(600, 150, 3), sugar_table(), offset), -8.7) == 450
 
-  plain = Mix(recipe_of(600, 0, 0), offset, offset)
+  plain = Mix(recipe_of(600, 0, 0), table_of([(0, 0.5), (20, 6.5)]), offset)
   expect ice_at(plain, -1) == 0
   expect ice_at(plain, -1.001) == 600
 }
@@ -68,8 +68,9 @@ test "the largest amounts don't overflow" {
 
 test "the largest drops don't overflow" {
   most = Millionths.units(Int.max_value())
-  steep = table_of([(0, most), (most, most)])
-  sample = Mix(recipe_of(0.001, 100, 3), steep, steep)
+  sugar_drops = table_of([(1, most), (most, most)])
+  salt_drops = table_of([(2, most), (most, most)])
+  sample = Mix(recipe_of(0.001, 100, 3), sugar_drops, salt_drops)
   expect ice_at(sample, -18_446_744_073_709.551) == 0
   expect ice_at(sample, -18_446_744_073_709.552) is none
 }

@@ -109,8 +109,17 @@ fn read_mix(options: Options, recipe: Recipe) -> Mix {
 
   sugar_table = read_table(options.sugar_table.path(), options.sugar_table.text())
   salt_table = read_table(options.salt_table.path(), options.salt_table.text())
-  Mix(recipe, sugar_table, salt_table) catch outside {
-    fail Failure { exit: :refused, message: report.outside_text(outside) }
+  Mix(recipe, sugar_table, salt_table) catch e {
+    fail match e {
+      mix.SameTables(_) => Failure {
+        exit: :bad_input,
+        message: "--sugar-table and --salt-table have the same rows, but each needs its own table",
+      }
+      mix.StartsOutside(outside) => Failure {
+        exit: :refused,
+        message: report.outside_text(outside),
+      }
+    }
   }
 }
 

@@ -434,6 +434,11 @@ test "the printed curve agrees with a model" (
     write_file("sugar.csv", as_csv(model.sugar.rows))
     write_file("salt.csv", as_csv(model.salt.rows))
     printed = freeze("{mix_options} {asked}")
+    if model.has_one_table() {
+      expect printed == same_tables_refusal()
+      return
+    }
+
     first_drop = model.drop(model.water) else {
       expect printed == stopped(1, expected_outside(model))
       return

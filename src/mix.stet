@@ -38,6 +38,8 @@ pub type Mix { pub readonly water: Grams, pub readonly sugar: Solute, pub readon
   claim @sugar.drops.rows != @salt.drops.rows
   claim @spans(whole(@water.units))
 
+pub data SameTables {}
+
 // The concentration is rounded down, and is none if it's too large to write.
 pub data StartsOutside {
   ingredient: Ingredient,
@@ -166,7 +168,10 @@ pub fn Mix.new(recipe: Recipe, sugar_table: DropTable, salt_table: DropTable) ->
   spec salt_weight = whole(recipe.salt.units * 1_000_000)
   spec sugar_strength = sugar_weight.times(whole(100)).over(water)
   spec salt_strength = salt_weight.times(whole(100)).over(water)
-  claim succeeds == (sugar_table.spans(sugar_strength) and salt_table.spans(salt_strength))
+  spec is_one_table = sugar_table.rows == salt_table.rows
+  claim (fails SameTables) == is_one_table
+  claim succeeds
+    == (not is_one_table and sugar_table.spans(sugar_strength) and salt_table.spans(salt_strength))
   claim if succeeds {
     result.water == recipe.water
       and result.sugar.nanograms.value() == sugar_weight
@@ -175,8 +180,8 @@ pub fn Mix.new(recipe: Recipe, sugar_table: DropTable, salt_table: DropTable) ->
       and result.salt.drops == salt_table
   }
 
-  // A refusal is about a table that the mix is outside, which is the sugar's if it's outside both.
-  claim if fails outside {
+  // Any other refusal names a table that the mix is outside: the sugar's, if it's outside both.
+  claim if fails StartsOutside(outside) {
     if sugar_table.spans(sugar_strength) {
       outside.ingredient is :salt and outside.describes(salt_table, salt_strength)
     } else {
@@ -184,6 +189,7 @@ pub fn Mix.new(recipe: Recipe, sugar_table: DropTable, salt_table: DropTable) ->
     }
   }
 
+  if sugar_table.rows == salt_table.rows { fail SameTables {} }
   sugar = Solute { ingredient: :sugar, nanograms: weigh_sugars(recipe.sugars), drops: sugar_table }
   salt_nanograms = Fraction(recipe.salt.units).times(Fraction(1_000_000))
   salt = Solute { ingredient: :salt, nanograms: salt_nanograms, drops: salt_table }

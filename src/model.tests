@@ -29,6 +29,8 @@ fn Dissolved.drop(self, liquid: F64) -> F64? {
 
 pub data Model { water: F64, sugar: Dissolved, salt: Dissolved }
 
+pub fn Model.has_one_table(self) -> Bool { @sugar.rows == @salt.rows }
+
 // Returns none outside the tables.
 pub fn Model.drop(self, liquid: F64) -> F64? {
   (try @sugar.drop(liquid)) + (try @salt.drop(liquid))
