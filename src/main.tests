@@ -336,6 +336,37 @@ test "tables that differ in one number, or by one row, are accepted" with scenar
   })
 }
 
+test "a table with a drop at concentration 0 is refused, whatever the mix" with scenarios {
+  file = each("salt.csv", "sugar.csv")
+  mix = each("--sugar 185 1", "--sugar 9000 1 --salt 900")
+  with_example_tables(() => {
+    write_file("{file}", "concentration,drop\n0,0.5\n2,1.2\n5,2.9\n10,6\n")
+    expect freeze("--water 630 {mix} -3") == stopped(
+      2,
+      "{file}: the drop at concentration 0 is 0.5, but has to be 0, since pure water freezes at 0 °C",
+    )
+  })
+}
+
+fn expect_salted_curve(printed: CommandResult) {
+  expected = """
+    Initial freezing point: -2.368 °C
+
+    Temperature (°C)  Ice (g)  Liquid (g)  Frozen (%)
+              -3.000  124.375     505.625       19.74
+              -5.000  314.643     315.357       49.94
+
+    """
+  expect printed == CommandResult { stdout: expected }
+}
+
+test "a table that starts above concentration 0 may start with a drop" with scenarios {
+  with_example_tables(() => {
+    write_file("salt.csv", "concentration,drop\n0.5,0.3\n2,1.2\n5,2.9\n10,6\n")
+    expect_salted_curve(freeze("--water 630 --sugar 185 1 --salt 6 -3 -5"))
+  })
+}
+
 test "the help says which options add up" with scenarios {
   with_tables(() => {
     lines = run_command("--help").stdout.lines()
