@@ -235,6 +235,16 @@ pub fn Mix.initial_freezing_point(self) -> Celsius {
   @freezing_point(Fraction(@water.units))
 }
 
+// An ingredient that the mix has none of never lowers its freezing point, however much has frozen.
+pub proof fn absent_ingredient_lowers_nothing(mix: Mix, liquid: Ratio) {
+  require mix.spans(liquid)
+
+  spec drop = mix.drop(liquid)
+  claim if mix.sugar.nanograms.value().top == 0 { drop.is_at_most(mix.salt.drop(liquid)) }
+  claim if mix.salt.nanograms.value().top == 0 { drop.is_at_most(mix.sugar.drop(liquid)) }
+  claim if mix.is_plain_water() { drop.top == 0 }
+}
+
 // As water freezes out, the freezing point of what's left never rises.
 pub proof fn more_liquid_drops_less(mix: Mix, less: Ratio, more: Ratio) {
   require mix.spans(less), less.is_at_most(more), more.is_at_most(whole(mix.water.units))
