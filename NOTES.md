@@ -1,10 +1,7 @@
 # Notes
 
 ## Open questions about the spec
-Each of these is a likely slip that gets a wrong curve with no warning, since it's also valid input.
-The figures use the tables in example/.
-- **Should a table be refused if its drop at concentration 0 isn't 0?** Today that row is used as
-  written. So a salt table that begins `0,0.5` lowers an unsalted mix's freezing point by 0.5 °C.
+None.
 
 ## Rules that must always hold
 1. Colder never means less ice.
@@ -21,6 +18,7 @@ The figures use the tables in example/.
 9. Every row of my tables is used, or the table is refused.
 10. A sugar that I list is never counted with a factor of 0, and no curve comes from one table used
     for both sugar and salt.
+11. An ingredient that the mix has none of never lowers its freezing point.
 
 ## Other rules that a user would notice
 - A factor of 0 is a bad option, even for 0 g, and the message asks whether it was left out. An
@@ -36,13 +34,15 @@ The figures use the tables in example/.
 - Exactly half a milligram of ice rounds down. The percentage is of the starting water, and a half
   rounds up.
 - Sugar and salt may be left out, but both tables are always needed, and there must be some water.
-- Plain water is all ice below its freezing point.
+- Plain water is all ice below 0 °C.
 - No row is assumed at concentration 0. So a mix with no salt is refused if the salt table starts
   above 0, and the same goes for sugar.
 - Where a flat stretch of a table lets many amounts of ice fit one temperature, the least is given.
   So there's no ice at the initial freezing point itself.
 - Two tables with exactly the same rows are refused, whatever the mix, and whether they're one file
   or two. Only the numbers count. Tables that differ in any number, or by a row, are accepted.
+- A table is refused if it has a row at concentration 0 whose drop isn't 0, and the message names
+  the file and gives that drop. One that starts above concentration 0 may start with any drop.
 - A table whose drop falls as the concentration rises is refused.
 - A table's other columns and blank lines are ignored, and a line of commas is blank. It's refused
   if it has two columns named `concentration`, or two named `drop`.

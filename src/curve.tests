@@ -45,21 +45,6 @@ test "plain water is all ice below zero" {
   expect ice_at(mix_of(600, 0, 0), each(-0.001, -40)) == 600
 }
 
-test "a row for concentration 0 is used as written, even if its drop isn't 0" {
-  offset = table_of([(0, 0.5), (10, 6.5)])
-  unsalted = Mix(recipe_of(600, 150, 0), sugar_table(), offset)
-  expect unsalted.initial_freezing_point() == -2
-  expect ice_at(unsalted, -2) == 0
-  expect ice_at(unsalted, -3.5) == 300
-
-  // With 150 g of liquid, the sugar gives 7 degrees and the salt 1.7.
-  expect ice_at(Mix(recipe_of(600, 150, 3), sugar_table(), offset), -8.7) == 450
-
-  plain = Mix(recipe_of(600, 0, 0), table_of([(0, 0.5), (20, 6.5)]), offset)
-  expect ice_at(plain, -1) == 0
-  expect ice_at(plain, -1.001) == 600
-}
-
 test "the largest amounts don't overflow" {
   most = Grams.units(Int.max_value())
   expect ice_at(mix_of(most, 0, 0), Celsius.units(Int.min_value())) == most

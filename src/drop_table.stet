@@ -17,12 +17,13 @@ pub type DropTable { pub readonly rows: List<Row> }
   claim is_usable(@rows)
 
 pub spec fn is_usable(rows: [Row]) -> Bool {
-  rows.size >= 2 and every i in 1..rows.size {
+  rows.size >= 2 and (rows[0].concentration > 0 or rows[0].drop == 0) and every i in 1..rows.size {
     rows[i - 1].concentration < rows[i].concentration and rows[i - 1].drop <= rows[i].drop
   }
 }
 
 pub type Flaw =
+  | drop_at_zero(Millionths)
   | too_few_rows
   | out_of_order(before: Row, after: Row)
   | drop_falls(before: Row, after: Row)
@@ -30,6 +31,10 @@ pub type Flaw =
 pub fn DropTable.new(rows: [Row]) -> DropTable {
   claim succeeds == is_usable(rows)
   claim if succeeds { result.rows == rows }
+
+  if rows.first_where(row => row.concentration == 0 and row.drop > 0) is some(row) {
+    fail Flaw.drop_at_zero(row.drop)
+  }
 
   if rows.size < 2 { fail Flaw.too_few_rows }
   for i in 1..rows.size {

@@ -32,3 +32,12 @@ test "a table needs two rows or more, in rising order" {
   expect DropTable([row(1, 1), row(1, 2)]) fails :out_of_order(_, _)
   expect DropTable([row(0, 0), row(1, 2), row(2, 1)]) fails :drop_falls(_, _)
 }
+
+test "only a row above concentration 0 may have a drop" {
+  expect DropTable([row(0, 0.000001), row(1, 1)]) fails :drop_at_zero(0.000001)
+  expect DropTable([row(0.000001, 5), row(1, 6)]).rows.size == 2
+
+  // It's named wherever it stands, and whatever else is wrong.
+  expect DropTable([row(0, 5), row(1, 1)]) fails :drop_at_zero(5)
+  expect DropTable([row(0, 0), row(0, 5), row(1, 6)]) fails :drop_at_zero(5)
+}

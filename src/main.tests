@@ -380,17 +380,14 @@ type Small = Int where 0 <= it <= 30
 type FactorTenths = Int where 1 <= it <= 30
 type Width = Int where 1 <= it <= 60
 
-// A table whose first concentration and first drop may be above 0, and which may be flat or steep
-// anywhere. A drop or a rise is in tenths.
-data Shape {
-  starts_late: Bool,
-  first_drop: Small,
-  first: (Width, Small),
-  more: List<(Width, Small)>,
-}
+type Start = at_zero | late(drop: Small)
+
+// A table that may be flat or steep anywhere. A drop or a rise is in tenths.
+data Shape { start: Start, first: (Width, Small), more: List<(Width, Small)> }
 
 fn Shape.rows(self) -> List<(F64, F64)> {
-  var concentration = if @starts_late { 1 } else { 0 }, tenths: Int = @first_drop
+  var concentration = 0, tenths = 0
+  if @start is :late(drop) { (concentration, tenths) = (1, drop) }
   var rows: List<(F64, F64)> = [(F64(concentration), F64(tenths) / 10.0)]
   for (width, rise) in [@first] + @more {
     concentration += width

@@ -71,6 +71,8 @@ pub fn parse(file: Str) -> DropTable {
 
 fn describe(flaw: Flaw) -> Text {
   match flaw {
+    :drop_at_zero(drop) => "the drop at concentration 0 is {short(drop)}, but has to be 0, "
+      + "since pure water freezes at 0 °C"
     :too_few_rows => "a table needs at least two rows"
     :out_of_order(before, after) => "concentrations have to rise, but "
       + "{short(after.concentration)} comes after {short(before.concentration)}"
