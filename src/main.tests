@@ -367,6 +367,34 @@ test "a table that starts above concentration 0 may start with a drop" with scen
   })
 }
 
+test "a table in scientific format gives the same curve" with scenarios {
+  sugar = """
+    concentration,drop
+    0.00E+00,0.00E+00
+    2.50E+01,1.50E+00
+    5e1,3.2e0
+    7.500000000000000000e+01,51e-1
+    1E2,7.2
+    1.50E+02,1.14E+01
+    2e2,1.56E+01
+    """
+  with_example_tables(() => {
+    write_file("sugar.csv", sugar)
+    expect_salted_curve(freeze("--water 630 --sugar 185 1 --salt 6 -3 -5"))
+  })
+}
+
+test "a number that's too large for a table is refused as that, whatever the mix" with scenarios {
+  mix = each("--sugar 185 1", "--salt 900")
+  with_example_tables(() => {
+    write_file("sugar.csv", "concentration,drop\n0,0\n9223372036854.775808,15.6\n")
+    expect freeze("--water 630 {mix} -3") == stopped(
+      2,
+      "sugar.csv: concentration: is too large (the most is 9223372036854.775807), on line 3",
+    )
+  })
+}
+
 test "the help says which options add up" with scenarios {
   with_tables(() => {
     lines = run_command("--help").stdout.lines()
