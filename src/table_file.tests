@@ -30,6 +30,7 @@ test "a line of spaces is blank too, and still counts as a line" {
 test "a spreadsheet's blank row is ignored above the header too" {
   expect complaint(",,\n,concentration,drop\n,0,0\n,,\n,10,0.6\n") == "accepted"
   expect complaint("concentration, drop\n0, 0\n , \n10, 0.6\n") == "accepted"
+  expect complaint("concentration,drop\n0,0\n\"\",\"\"\n10,0.6\n") == "accepted"
   expect complaint(",\nconcentration,drop\n0,0\n,\n10,-0.6\n")
     == "drop: can't be negative, on line 5"
 }
@@ -106,6 +107,81 @@ test "every row is read exactly, however it's laid out" (
   }
 
   expect parse(text).rows == rows
+}
+
+type Zeros = Int where 0 <= it <= 25
+type Power = Int where -40 <= it <= 40
+type ExponentWidth = Int where 1 <= it <= 5
+
+data Exponent { power: Power, is_capital: Bool, has_plus: Bool, width: ExponentWidth }
+
+fn Exponent.written(self) -> Text {
+  sign = if @power < 0 { "-" } else if @has_plus { "+" } else { "" }
+  "{if @is_capital { "E" } else { "e" }}{sign}{@power.abs().zero_pad(@width)}"
+}
+
+// One of the ways to write a number.
+data Spelling { has_plus: Bool, leading: Zeros, trailing: Zeros, exponent: Exponent? }
+
+// Writes the number whose digits these are, and whose last `places` digits are after its point.
+fn Spelling.write(self, digits: Str, places: Int) -> Text {
+  shift = places + (@exponent?.power else 0)
+  padded = digits.pad_start(max(shift, 0), '0') + "0".repeat(max(-shift, 0))
+  point = padded.size - max(shift, 0)
+  whole = "0".repeat(@leading) + padded[..point]
+  fraction = padded[point..] + "0".repeat(@trailing)
+  sign = if @has_plus { "+" } else { "" }
+  exponent = @exponent.map(exponent => exponent.written()) else ""
+  "{sign}{whole}.{fraction}".trim_suffix(".") + exponent
+}
+
+test "a number means exactly its value, however it's written" (row: Row, spellings: [Spelling; 4]) {
+  last = Row { ..row, concentration: max(row.concentration, 0.000001) }
+  cells = [0, 0, last.concentration.units, last.drop.units]
+  written = [0, 1, 2, 3].map(i => spellings[i].write("{cells[i]}", 6))
+  text = "concentration,drop\n{written[0]},{written[1]}\n{written[2]},{written[3]}\n"
+  expect parse(text).rows == [Row { concentration: 0, drop: 0 }, last]
+}
+
+const too_fine = "must be a number with at most 6 decimal places"
+const too_large = "is too large (the most is 9223372036854.775807)"
+
+fn expect_refused(cell: Str, reason: Str) {
+  start = "concentration,drop\n0,0\n"
+  expect complaint("{start}{cell},1\n") == "concentration: {reason}, on line 3"
+  expect complaint("{start}1,{cell}\n") == "drop: {reason}, on line 3"
+}
+
+type Digit = Int where 1 <= it <= 9
+
+test "a number that can't be held is refused for its value, however it's written" (
+  number: Millionths,
+  zeros: Zeros,
+  digit: Digit,
+  spelling: Spelling,
+) {
+  most = Int.max_value()
+  tail = "{"0".repeat(zeros)}{digit}"
+  expect_refused(spelling.write("{min(number.units, most - 1)}{tail}", 6 + tail.size), too_fine)
+  expect_refused(spelling.write("{most}{tail}", 6 + tail.size), too_large)
+  expect_refused(spelling.write("{i128(most) + i128(number.units) + 1}", 6 - zeros), too_large)
+  expect_refused("-" + spelling.write("{digit}", 6 - zeros).trim_prefix("+"), "can't be negative")
+}
+
+test "an exponent may be of any size" {
+  power = each("400", "1000", "9".repeat(30))
+  expect_refused("1e{power}", too_large)
+  expect_refused("1e-{power}", too_fine)
+  expect parse("concentration,drop\n0e{power},-0e-{power}\n1,1\n").rows[0]
+    == Row { concentration: 0, drop: 0 }
+}
+
+test "a cell that's only part of a number is refused" {
+  expect_refused(
+    each("e1", "1e", "1e+", "1e1.5", "1e1e1", "1 e1", ".", "-", "inf", "nan"),
+    too_fine,
+  )
+  expect_refused(each("", " ", `""`), "is empty, but {too_fine}")
 }
 
 // What may be in another column. A spreadsheet writes the first five, and people type the rest.
