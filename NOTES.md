@@ -19,6 +19,7 @@ None.
 10. A sugar that I list is never counted with a factor of 0, and no curve comes from one table used
     for both sugar and salt.
 11. An ingredient that the mix has none of never lowers its freezing point.
+12. How a number is written in my tables never changes the curve.
 
 ## Other rules that a user would notice
 - A factor of 0 is a bad option, even for 0 g, and the message asks whether it was left out. An
@@ -47,8 +48,10 @@ None.
 - A table's other columns and blank lines are ignored, and a line of commas is blank. It's refused
   if it has two columns named `concentration`, or two named `drop`.
 - A table's row is refused if it has only a note, or more or fewer cells than the header.
-- A number in a table may have a negative exponent, as in 6e-05, but not a positive one. A number in
-  an option may have either.
+- Any number may have an exponent, as in 6e-05 or 2.50E+01. In an option it has up to three digits,
+  and in a table any number of them.
+- A number in a table that's above 9223372036854.775807 is refused as too large, with its file and
+  line, however many decimal places it has.
 - A table's lines may end in LF, CR LF, CR CR LF or CR. Its other columns may be in UTF-8 or in an
   older encoding such as Windows-1252, but a file in UTF-16 is refused.
 - A quoted note may run over several lines. But if two of them look like rows, with a cell for each

@@ -27,8 +27,9 @@ Build it with `stet release -o out/freezing-curve`. Then:
 - **`--sugar-table` and `--salt-table`** are each given exactly once, and can't have the same rows.
 - **A table** is CSV with the header `concentration,drop`: grams per 100 g of *water*, and °C of
   drop as a positive number. It needs two rows or more. Concentrations have to rise, and drops
-  can't fall. These numbers and the factors have up to 6 decimal places. The tables in example/ are
-  made up to show the format, so don't use them for a real recipe.
+  can't fall. These numbers and the factors have up to 6 decimal places, and may be in scientific
+  format. The tables in example/ are made up to show the format, so don't use them for a real
+  recipe.
 - **Begin a table with the row `0,0`** if a mix may have none of that ingredient. No row is assumed,
   so a mix with no salt is outside a salt table that starts above 0, and is refused.
 - **The exit code** is 0 if every temperature was answered, 1 if the mix or a temperature was

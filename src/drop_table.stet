@@ -6,7 +6,8 @@ import ./fraction { Fraction, Ratio, whole }
 
 part proofs/drop_table
 
-pub type Millionths = Decimal(6) where it >= 0, "can't be negative"
+pub type SixPlaces = Decimal(6)
+pub type Millionths = SixPlaces where it >= 0, "can't be negative"
 
 pub fn short(number: Millionths) -> Text { number.text().without_trailing_zeros() }
 

@@ -1,8 +1,53 @@
 // Reads a drop table from CSV with the columns `concentration` and `drop`.
 import csv
-import ./drop_table { DropTable, Flaw, Millionths, Row, short }
+import decimal { Unbounded }
+import ./drop_table { DropTable, Flaw, Millionths, Row, SixPlaces, short }
 
-data Line { concentration: Millionths, drop: Millionths }
+// What a cell holds. The CSV reader's own decimals won't do, since they can't have a positive
+// exponent, and it doesn't say when one is too large.
+type Reading = number(Millionths) | empty | too_large | negative
+
+const largest = Millionths.units(Int.max_value())
+
+// Returns none if it isn't a number, or needs more decimal places.
+fn read_cell(text: Str) -> Reading? {
+  if text.is_empty() { return :empty }
+  exact = try Unbounded.read(text)
+  if exact.to<SixPlaces>() is some(number) and number >= 0 { return :number(number) }
+  if exact.compare(Unbounded.of(largest)) > 0 { return :too_large }
+  (_, places) = exact.size()
+  if exact.is_negative and places <= 6 { :negative } else { none }
+}
+
+// FromText needs a text that reads back the same. No user sees it.
+Reading is Shown {
+  fn text(self) -> Text {
+    match self {
+      :number(number) => short(number)
+      :empty => ""
+      :too_large => "1e99"
+      :negative => "-1"
+    }
+  }
+}
+
+Reading is FromText {
+  misfit = "must be a number with at most 6 decimal places"
+  fn read(text: Str) -> Reading? { read_cell(text) }
+}
+
+// The CSV reader adds the column and the line to these messages.
+type Cell = Reading
+  where it is not :empty, "is empty, but must be a number with at most 6 decimal places",
+    it is not :too_large, "is too large (the most is 9223372036854.775807)",
+    it is not :negative, "can't be negative"
+
+fn value(cell: Cell) -> Millionths {
+  :number(number) = cell else never
+  number
+}
+
+data Line { concentration: Cell, drop: Cell }
 Line is csv.Csv
 
 pub data BadTable { reason: Text }
@@ -65,7 +110,8 @@ pub fn parse(file: Str) -> DropTable {
   }
 
   check_rows_are_apart(text)
-  rows = lines.map(line => Row { concentration: line.concentration, drop: line.drop })
+  rows = lines.map(line => Row { concentration: value(line.concentration), drop: value(line.drop) })
+
   DropTable(rows) catch flaw { fail BadTable { reason: describe(flaw) } }
 }
 

@@ -20,3 +20,16 @@ test "$(grep -c 'refused: below -16.797 °C the sugar' out)" -eq 1601
 grep -q 'refused 1,601 temperatures' err
 
 awk 'NR > 3 && $2 != "-" { if ($2 < ice) exit 1; ice = $2 } END { if (ice == 0) exit 1 }' out
+
+# In scientific format it's the same table: it gives the same curve, and can't be the salt's too.
+awk -F, 'NR == 1 { print; next } { printf "%.8E,%.8E\n", $1, $2 }' sugar.csv > scientific.csv
+mix='--water 600 --sugar 150 1 --salt 3 -3 -5 -12'
+"$PROGRAM" $mix --sugar-table sugar.csv --salt-table salt.csv > plain
+"$PROGRAM" $mix --sugar-table scientific.csv --salt-table salt.csv > out
+cmp plain out
+
+code=0
+"$PROGRAM" $mix --sugar-table sugar.csv --salt-table scientific.csv > out 2> err || code=$?
+test "$code" = 2
+test ! -s out
+grep -q 'have the same rows' err
