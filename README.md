@@ -48,8 +48,15 @@ found by bisection, in exact fractions, and is rounded only at the end, to the n
 ## What's proved
 Once the options have been read, the recipe has exactly the total of their water, the total of their
 salt, and each of their sugars. It's refused just when there's no water or a total is too large.
+No sugar has a factor of 0, and each that weighs anything adds to the mix's sugar.
 
-For every mix, pair of tables and temperature:
+Once the tables' rows have been read, a table is refused just when it has fewer than two rows, its
+concentrations don't rise, its drop falls, or it has a drop above 0 at concentration 0. A pair is
+refused as one table just when their rows are the same, whatever the mix, so no curve comes from one
+table used for both.
+
+For every mix, pair of accepted tables and temperature:
+- An ingredient that the mix has none of never lowers its freezing point.
 - Colder never means less ice, and there's none at or above the initial freezing point.
 - Ice and liquid add up to exactly the starting water.
 - The ice is within half a milligram of where freezing really stops. A milligram counts as ice just
@@ -75,17 +82,19 @@ numbers and names that go into the text. Putting each in its place there is only
 Stet's libraries, such as its big integers, on trust.
 
 ## What's checked on every run
-That no amount, factor or table entry is negative, that there's some water and a temperature, and
-that each number has few enough decimal places.
+That no amount or table entry is negative, that each factor is more than 0, that there's some water
+and a temperature, and that each number is small enough and has few enough decimal places.
 
 ## What's only tested
 - **Reading the options.** Generated command lines check that splitting and reordering them never
   changes the answer, and that a bad option is refused wherever it stands.
 - **Reading the tables,** and using each file for its own ingredient. Generated tables, in many
-  layouts, have to be read back exactly, and a stray quote in a note must never hide a row. That the
-  CSV reader never stops on an internal check is only tested too.
+  layouts, have to be read back exactly, however their numbers are written, and a stray quote in a
+  note must never hide a row. That the CSV reader never stops on an internal check is only tested
+  too.
 - **The printed text.** Each number and each refusal is compared with a separate model, on generated
   mixes and tables. That the other rows are still printed beside a refusal is tested there too.
+- **The messages** for a bad option or table.
 - **The exit codes,** including 3 for a closed pipe and a full disk.
 - **Size.** Scripts run a table of 100,000 rows at 10,000 temperatures, and a mix given in 20,000
   amounts.
