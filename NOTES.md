@@ -9,17 +9,25 @@ None.
 3. Ice and liquid add up to all the water that I gave.
 4. My tables are never extended. A mix that starts outside them is refused, and so is a temperature
    that would concentrate it past their end, with the reason. Once the options and tables are
-   accepted, nothing that they cover is refused.
+   accepted, no mix or temperature that they cover is refused. Rule 15 has shares and aims.
 5. The ice is the amount at which the sugar's drop and the salt's add up to the temperature that I
    asked for, to the nearest milligram.
 6. The search closes in steadily on each answer, and always ends.
 7. Every amount that I give is counted, or the run is refused.
-8. The order of my options, and how I split my water or salt among them, never change the curve.
+8. The order of my options, and how I split my water or salt among them, never change the curve,
+   except that `--frozen` rows keep the order in which I gave them.
 9. Every row of my tables is used, or the table is refused.
 10. A sugar that I list is never counted with a factor of 0, and no curve comes from one table used
     for both sugar and salt.
 11. An ingredient that the mix has none of never lowers its freezing point.
 12. How a number is written in my tables never changes the curve.
+13. A `--frozen` row is the one that I'd get by asking for its temperature. It has at least the
+    share, and a thousandth of a degree warmer has less. A larger share is never warmer.
+14. An aim's amount gives at most the share that I asked for, and no smaller amount does. If I list
+    that amount with `--sugar` myself, I get the same rows.
+15. Neither option extends my tables. A `--frozen` share is refused just when no answered
+    temperature has that much. An aim is refused just when the salt would be past its table's end
+    with exactly its share frozen, or no amount that `--sugar` accepts will do.
 
 ## Other rules that a user would notice
 - A factor of 0 is a bad option, even for 0 g, and the message asks whether it was left out. An
@@ -58,3 +66,8 @@ None.
   column and two numbers, the table is refused, since that's what ditto marks (`"`) do to CSV.
 - A refusal names the table that ends first, or the sugar's if both end together. If a mix starts
   outside both, it names the sugar's too.
+- A refused aim has its own order. It names the salt's table if the share is past that one's end,
+  whatever the sugar does. It says that the amount is too large only if the sugar's table has the
+  drop that's needed, and the most that `--sugar` accepts falls short of it. Otherwise it names the
+  sugar's table.
+- Standard error counts refused temperatures and refused `--frozen` shares separately.
