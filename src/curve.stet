@@ -18,11 +18,18 @@ pub spec fn is_ice(mix: Mix, nth: Int, temperature: Celsius) -> Bool {
   mix.spans(liquid) and mix.is_supercooled(liquid, temperature)
 }
 
+pub fn liquid_halfway(mix: Mix, nth: Int) -> Fraction {
+  proved require 1 <= nth <= mix.water.units
+  claim result.value() == halfway_through(mix, nth)
+
+  Fraction(mix.water.units - nth).plus(Fraction(1, 2))
+}
+
 fn freezes(mix: Mix, nth: Int, temperature: Celsius) -> Bool {
   proved require 1 <= nth <= mix.water.units
   claim result == is_ice(mix, nth, temperature)
 
-  liquid = Fraction(mix.water.units - nth).plus(Fraction(1, 2))
+  liquid = liquid_halfway(mix, nth)
   mix.covers(liquid) and temperature < mix.freezing_point(liquid)
 }
 

@@ -9,6 +9,10 @@ part table_end, proofs/mix
 
 pub type Grams = Decimal(3) where it >= 0, "can't be negative"
 pub type Celsius = Decimal(3)
+pub type Percent = Decimal(2)
+
+// How much of the starting water the user wants frozen.
+pub type Share = Percent where 0 < it < 100, "a percentage has to be more than 0 and less than 100"
 
 // The grams of ordinary sugar that a gram of another sugar acts like. On the command line, a 0 is
 // likely to be the first temperature, after a factor that was forgotten.

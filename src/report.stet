@@ -4,9 +4,7 @@ must not panic
 import unicode
 import ./curve { Point }
 import ./drop_table { short }
-import ./mix { Celsius, Grams, Mix, StartsOutside, TableEnd }
-
-type Percent = Decimal(2)
+import ./mix { Celsius, Grams, Mix, Percent, StartsOutside, TableEnd }
 
 pub data Sample { temperature: Celsius, point: Point }
 
