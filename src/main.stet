@@ -7,7 +7,8 @@ import system
 import ./curve
 import ./drop_table { DropTable }
 import ./fraction
-import ./mix { Celsius, Factor, Grams, Mix, Recipe, Sugar }
+import ./frozen
+import ./mix { Celsius, Factor, Grams, Mix, Recipe, Share, Sugar }
 import ./report { Sample }
 import ./table_file
 
@@ -18,16 +19,19 @@ data Options {
   salt: List<Grams>,             // salt in the mix, if any; amounts add up
   sugar_table: cli.File,         // CSV of concentration (g per 100 g of water) and drop (°C)
   salt_table: cli.File,          // the same for salt
-  temperatures: Temperatures,    // in °C, such as -5 -10 -18
+  frozen: List<Share>,           // find the warmest temperature with at least this much frozen
+  temperatures: List<Celsius>,   // in °C, such as -5 -10 -18; needed unless --frozen is given
 }
+  where temperatures.size > 0 or frozen.size > 0,
+    "too few arguments for TEMPERATURE...: expected at least 1"
 
 type Waters = List<Grams> where it.size > 0
-type Temperatures = List<Celsius> where it.size > 0
 
 Options is cli.Cli {
   water as "--water GRAMS",
   sugar as "--sugar GRAMS FACTOR",
   salt as "--salt GRAMS",
+  frozen as "--frozen PERCENT",
   temperatures as "TEMPERATURE"
 }
 
@@ -123,32 +127,57 @@ fn read_mix(options: Options, recipe: Recipe) -> Mix {
   }
 }
 
+fn sample_at(mix: Mix, temperature: Celsius) -> Sample {
+  :at(temperature, curve.point_at(mix, temperature))
+}
+
+fn sample_with(mix: Mix, share: Share) -> Sample {
+  match frozen.warmest(mix, share) {
+    :at(temperature) => sample_at(mix, temperature)
+    :past_table(end) => :unreached(share, end)
+  }
+}
+
+fn check_answered(samples: [Sample]) {
+  temperatures = samples.count(sample => sample is :at(_, :past_table(_)))
+  shares = samples.count(sample => sample is :unreached(_, _))
+  if temperatures == 0 and shares == 0 { return }
+
+  var counts = List<Text>()
+  if temperatures > 0 {
+    counts.push(temperatures.with_noun("temperature", "temperatures"))
+  }
+
+  if shares > 0 {
+    counts.push(shares.with_noun("--frozen share", "--frozen shares"))
+  }
+
+  fail Failure { exit: :refused, message: "refused {counts.join(" and ")} past the end of a table" }
+}
+
 fn run(options: Options, recipe: Recipe) {
   // The curve is for the mix that was read, with a row for each temperature, in order.
   claim before report.curve_text(shown, rows) {
-    rows.map(row => row.temperature) == options.temperatures
+    rows.size == options.temperatures.size + options.frozen.size
+      and every i, asked in options.temperatures {
+        rows[i] is :at(temperature, _) and temperature == asked
+      }
       and any read_mix(_, given) returned loaded { given == recipe and identical(loaded, shown) }
   }
 
-  // It succeeds only if it has printed that curve and nothing else, and refused no temperature.
+  // It succeeds only if it has printed that curve and nothing else, and refused no row.
   claim if succeeds {
     any report.curve_text(_, rows) returned text {
-      io.printed() == text.bytes and every row in rows { row.point is :settled(_, _) }
+      io.printed() == text.bytes and every row in rows { row is :at(_, :settled(_, _)) }
     }
   }
 
   mix = read_mix(options, recipe)
-  samples = options.temperatures.map(temperature => {
-    Sample { temperature, point: curve.point_at(mix, temperature) }
-  })
+  samples = options.temperatures.map(temperature => sample_at(mix, temperature))
+    + options.frozen.map(share => sample_with(mix, share))
 
   write_output(report.curve_text(mix, samples))
-
-  refused = samples.count(sample => sample.point is :past_table(_))
-  if refused > 0 {
-    message = "refused {refused.with_noun("temperature", "temperatures")} past the end of a table"
-    fail Failure { exit: :refused, message }
-  }
+  check_answered(samples)
 }
 
 fn main() -> u8 {

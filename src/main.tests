@@ -403,6 +403,42 @@ test "the help says which options add up" with scenarios {
   })
 }
 
+test "--frozen rows follow the temperatures, and one that's refused keeps its row" with scenarios {
+  expected = """
+    Initial freezing point: -2.082 °C
+
+    Temperature (°C)  Ice (g)  Liquid (g)  Frozen (%)
+             -14.000  516.079     113.921       81.92
+              -3.000  180.625     449.375       28.67
+              -8.630  453.601     176.399       72.00
+                   -        -           -       90.00  refused: below -17.504 °C the sugar is past its table's end, 200 g per 100 g of water
+              -4.435  315.005     314.995       50.00
+
+    """
+  with_example_tables(() => {
+    expect freeze("--water 630 --sugar 185 1 --salt 3 --frozen 72 --frozen 90 -14 --frozen 50 -3")
+      == CommandResult {
+        ..stopped(1, "refused 1 --frozen share past the end of a table"),
+        stdout: expected,
+      }
+  })
+}
+
+test "refused temperatures and shares are counted separately" with scenarios {
+  with_tables(() => {
+    expect freeze("--water 600 --sugar 150 1 --frozen 90 --frozen 90 -20").stderr
+      == "freezing-curve: refused 1 temperature and 2 --frozen shares past the end of a table\n"
+  })
+}
+
+test "a temperature is needed only if nothing else is asked for" with scenarios {
+  with_tables(() => {
+    expect last_row(freeze("--water 600 --frozen 50")) == "-0.001 600.000 0.000 100.00"
+    expect freeze("--water 600")
+      == stopped(2, "too few arguments for TEMPERATURE...: expected at least 1 (see --help)")
+  })
+}
+
 type Water = Int where 1 <= it <= 1000
 type Small = Int where 0 <= it <= 30
 type FactorTenths = Int where 1 <= it <= 30
@@ -582,6 +618,11 @@ table BadOption    | option: Str     | value: Str {
   unreadable_salt  | "--salt"        | "pinch"
   too_much_water   | "--water"       | "9223372036854775.807"
   too_much_salt    | "--salt"        | "9223372036854775.807"
+  none_frozen      | "--frozen"      | "0"
+  all_frozen       | "--frozen"      | "100"
+  negative_frozen  | "--frozen"      | "-5"
+  too_fine_frozen  | "--frozen"      | "50.001"
+  missing_frozen   | "--frozen"      | ""
   more_sugar_table | "--sugar-table" | "sugar.csv"
   more_salt_table  | "--salt-table"  | "sugar.csv"
 }

@@ -4,13 +4,21 @@ must not panic
 import unicode
 import ./curve { Point }
 import ./drop_table { short }
-import ./mix { Celsius, Grams, Mix, Percent, StartsOutside, TableEnd }
+import ./mix { Celsius, Grams, Mix, Percent, Share, StartsOutside, TableEnd }
 
-pub data Sample { temperature: Celsius, point: Point }
+// A row is for a temperature, or for a share that no answered temperature has.
+pub type Sample = at(temperature: Celsius, point: Point) | unreached(wanted: Share, end: TableEnd)
+
+pub spec fn Sample.is_from(self, mix: Mix) -> Bool {
+  match self {
+    :at(temperature, point) => curve.is_answer(mix, temperature, point)
+    :unreached(_, end) => mix.ends_at(end)
+  }
+}
 
 pub fn curve_text(mix: Mix, samples: [Sample]) -> Text {
   // No caller can print a row that the proofs in curve.stet don't cover.
-  proved require every sample in samples { curve.is_answer(mix, sample.temperature, sample.point) }
+  proved require every sample in samples { sample.is_from(mix) }
 
   var rows: List<List<Text>> = [["Temperature (°C)", "Ice (g)", "Liquid (g)", "Frozen (%)"]]
   for sample in samples { rows.push(cells(sample, mix.water)) }
@@ -20,11 +28,14 @@ pub fn curve_text(mix: Mix, samples: [Sample]) -> Text {
 
 fn cells(sample: Sample, water: Grams) -> List<Text> {
   proved require water > 0
-  proved require if sample.point is :settled(ice, _) { ice <= water }
+  proved require if sample is :at(_, :settled(ice, _)) { ice <= water }
 
-  match sample.point {
-    :settled(ice, liquid) => ["{sample.temperature}", "{ice}", "{liquid}", "{share(ice, water)}"]
-    :past_table(end) => ["{sample.temperature}", "-", "-", "-", refusal(end)]
+  match sample {
+    :at(temperature, :settled(ice, liquid)) => {
+      ["{temperature}", "{ice}", "{liquid}", "{share(ice, water)}"]
+    }
+    :at(temperature, :past_table(end)) => ["{temperature}", "-", "-", "-", refusal(end)]
+    :unreached(wanted, end) => ["-", "-", "-", "{wanted}", refusal(end)]
   }
 }
 
