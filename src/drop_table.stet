@@ -52,6 +52,8 @@ pub fn DropTable.start(self) -> Millionths { @rows[0].concentration }
 
 pub fn DropTable.end(self) -> Millionths { @rows[@rows.size - 1].concentration }
 
+pub fn DropTable.last_drop(self) -> Millionths { @rows[@rows.size - 1].drop }
+
 pub spec fn DropTable.last_row(self) -> Row {
   claim result.concentration > 0
 

@@ -11,6 +11,10 @@ pub spec fn Ratio.plus(self, other: Ratio) -> Ratio {
   Ratio { top: @top * other.bottom + other.top * @bottom, bottom: @bottom * other.bottom }
 }
 
+pub spec fn Ratio.minus(self, other: Ratio) -> Ratio {
+  Ratio { top: @top * other.bottom - other.top * @bottom, bottom: @bottom * other.bottom }
+}
+
 pub spec fn Ratio.times(self, other: Ratio) -> Ratio {
   Ratio { top: @top * other.top, bottom: @bottom * other.bottom }
 }
@@ -48,6 +52,15 @@ pub fn Fraction.plus(self, other: Fraction) -> Fraction {
 
   Fraction {
     top: @top.mul(other.bottom).add(other.top.mul(@bottom)),
+    bottom: @bottom.mul(other.bottom),
+  }
+}
+
+pub fn Fraction.minus(self, other: Fraction) -> Fraction {
+  claim result.value() == @value().minus(other.value())
+
+  Fraction {
+    top: @top.mul(other.bottom).sub(other.top.mul(@bottom)),
     bottom: @bottom.mul(other.bottom),
   }
 }
@@ -114,5 +127,6 @@ test "a product may outgrow an Int on the way" {
 }
 
 expect Fraction(7).over(Fraction(1, 3)).floor() == 21
+expect Fraction(7, 2).minus(Fraction(2, 3)).floor() == 2
 expect Fraction(7, 2).floor() == 3
 expect Fraction(-7, 2).floor() == -4

@@ -126,6 +126,13 @@ pub proof fn every_sugar_counts(earlier: [Sugar], sugar: Sugar, later: [Sugar]) 
     .is_at_most(sugar_equivalent(earlier + later))
 }
 
+// The ordinary sugar that this acts like.
+pub fn Sugar.nanograms(self) -> Fraction {
+  claim result.value() == whole(@grams.units * @factor.units)
+
+  Fraction(@grams.units).times(Fraction(@factor.units))
+}
+
 fn weigh_sugars(sugars: [Sugar]) -> Fraction {
   claim result.value() == sugar_equivalent(sugars)
 
@@ -133,13 +140,13 @@ fn weigh_sugars(sugars: [Sugar]) -> Fraction {
   for at, sugar in sugars {
     invariant total.value() == sugar_equivalent(sugars[..at])
 
-    total = total.plus(Fraction(sugar.grams.units).times(Fraction(sugar.factor.units)))
+    total = total.plus(sugar.nanograms())
   }
 
   total
 }
 
-fn Solute.concentration(self, liquid: Fraction) -> Fraction {
+pub fn Solute.concentration(self, liquid: Fraction) -> Fraction {
   proved require liquid.value().top > 0
   claim result.value() == @strength(liquid.value())
 
@@ -200,6 +207,13 @@ pub fn Mix.new(recipe: Recipe, sugar_table: DropTable, salt_table: DropTable) ->
   sugar.check_start(recipe.water)
   salt.check_start(recipe.water)
   Mix { water: recipe.water, sugar, salt }
+}
+
+// Returns none if the mix would then start outside the sugar's table.
+pub fn Mix.with_sugar(self, added: Sugar) -> Mix? {
+  sugar = Solute { ..@sugar, nanograms: @sugar.nanograms.plus(added.nanograms()) }
+  if not sugar.drops.covers(sugar.concentration(Fraction(@water.units))) { return none }
+  Mix { ..self, sugar }
 }
 
 pub fn Mix.covers(self, liquid: Fraction) -> Bool {

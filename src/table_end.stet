@@ -33,7 +33,7 @@ pub spec fn Mix.ends_at(self, end: TableEnd) -> Bool {
     and every temperature: Celsius { (temperature < end.coldest) == @is_past_tables(temperature) }
 }
 
-fn Solute.liquid_at_end(self) -> Fraction {
+pub fn Solute.liquid_at_end(self) -> Fraction {
   claim result.value() == @least_liquid()
 
   @nanograms.times(Fraction(100)).over(Fraction(@drops.end().units))

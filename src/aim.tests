@@ -1,0 +1,68 @@
+import ./samples { mix_of, recipe_of, salt_table, sugar_table, table_of }
+
+fn amount(sample: Mix, share: Share, temperature: Celsius, factor: Factor = 1) -> Grams {
+  sweeten(sample, Aim { share, temperature, factor }).added.grams
+}
+
+test "the sugar makes up the drop that the salt leaves, by its factor" {
+  expect amount(mix_of(600, 50, 3), 75, -8.2) == 100
+  expect amount(mix_of(600, 50, 3), 75, -8.2, factor: 2) == 50
+}
+
+test "nothing is added to a mix that's soft enough" {
+  expect amount(mix_of(600, 150, 3), 75, each(20, 0, -3, -8.2)) == 0
+
+  // The sugar's table ends before 95% is frozen, but freezing stops sooner.
+  expect amount(mix_of(600, 150, 0), 95, -16) == 0
+}
+
+test "plain water needs sugar only below zero" {
+  expect amount(mix_of(600, 0, 0), 50, 0) == 0
+  expect amount(mix_of(600, 0, 0), 50, -3) == 150
+}
+
+test "a flat stretch of a table gives the least sugar" {
+  flat = table_of([(0, 0), (10, 1), (50, 1), (100, 5)])
+  expect amount(Mix(recipe_of(200, 0, 0), flat, salt_table()), 50, -1) == 10
+}
+
+test "the salt may be exactly at its table's end, but not past it, at any temperature" {
+  // Without the added sugar, -13 °C is refused.
+  expect amount(mix_of(600, 50, 15), 75, -13) == 100
+  expect amount(mix_of(600, 50, 15), 75.01, each(5, -13, -40)) fails :table_ends(:salt, _)
+}
+
+test "the sugar may be exactly at its table's end, but not past it" {
+  expect amount(mix_of(600, 50, 0), 75, -16) == 249.999
+  expect amount(mix_of(600, 50, 0), 75, -16.001) fails :table_ends(:sugar, _)
+}
+
+test "a milligram that overshoots will do only if the temperature is still answered" {
+  expect amount(mix_of(600, 0, 3), 75, -16.9, factor: 400_000) == 0.001
+  expect amount(mix_of(600, 0, 3), 75, -16.901, factor: 400_000) fails :table_ends(:sugar, _)
+  expect amount(mix_of(600, 0, 3), 75, -5, factor: 1_200_000) == 0.001
+  expect amount(mix_of(600, 0, 3), 75, -5, factor: 1_200_001) fails :table_ends(:sugar, _)
+}
+
+test "the largest amount may be added, but no more" {
+  // Half of this water needs 9223372036854.777 g of ordinary sugar, less a quarter of a milligram.
+  water: Grams = 36_893_488_147_419.108
+  factor: Factor = each(0.943, 0.942_999)
+  sugars: List<Sugar> = [Sugar { grams: 0.001, factor }]
+  sample = Mix(mix.Recipe { water, sugars, salt: 0 }, sugar_table(), salt_table())
+  if factor == 0.943 {
+    expect amount(sample, 50, -3, factor: 0.001) == Grams.units(Int.max_value())
+  } else {
+    expect amount(sample, 50, -3, factor: 0.001) fails :too_large
+  }
+}
+
+test "a table that's too short is named, even if the amount would be too large as well" {
+  expect amount(mix_of(9e15, 0, 0), 50, -16, factor: 0.1) fails :too_large
+  expect amount(mix_of(9e15, 0, 0), 50, -16.001, factor: 0.1) fails :table_ends(:sugar, _)
+}
+
+test "the furthest temperatures don't overflow" {
+  expect amount(mix_of(600, 50, 3), 50, Celsius.units(Int.max_value())) == 0
+  expect amount(mix_of(600, 50, 3), 50, Celsius.units(Int.min_value())) fails :table_ends(:sugar, _)
+}
