@@ -66,3 +66,54 @@ test "the furthest temperatures don't overflow" {
   expect amount(mix_of(600, 50, 3), 50, Celsius.units(Int.max_value())) == 0
   expect amount(mix_of(600, 50, 3), 50, Celsius.units(Int.min_value())) fails :table_ends(:sugar, _)
 }
+
+type Few = Int where 0 <= it <= 3
+type Tiny = Int where 1 <= it <= 40
+type Twentieths = Int where 1 <= it <= 19
+
+// Either of its two stretches may be flat.
+fn drawn_table(middle: Millionths, end: Millionths, rises: (Few, Few)) -> drop_table.DropTable {
+  first = Millionths.units(rises.0 * 1_000_000)
+  table_of([(0, 0), (middle, first), (end, first + Millionths.units(rises.1 * 1_000_000))])
+}
+
+// The ticket's rule, by listing each amount in turn until the mix starts outside its table.
+fn first_that_will_do(recipe: mix.Recipe, given: Mix, aim: Aim) -> Grams? {
+  var grams: Grams = 0
+  loop {
+    listed = mix.Recipe { ..recipe, sugars: recipe.sugars + [Sugar { grams, factor: aim.factor }] }
+    sweeter = Mix(listed, given.sugar.drops, given.salt.drops) catch _ { return none }
+    if curve.point_at(sweeter, aim.temperature) is :settled(ice, _)
+        and 10_000 * ice.units <= aim.share.units * recipe.water.units {
+      return grams
+    }
+
+    grams += 0.001
+  }
+}
+
+// In a mix of a few milligrams, rounding and the tables' ends decide most answers.
+test "the amount is the first that's found by trying every milligram" (
+  water: Tiny,
+  sugar: Few,
+  salt: Few,
+  rises: [(Few, Few); 2],
+  twentieths: Twentieths,
+  quarters: Tiny,
+) {
+  recipe = recipe_of(Grams.units(water + 2), Grams.units(sugar), Grams.units(salt))
+  given = Mix(recipe, drawn_table(50, 200, rises[0]), drawn_table(20, 100, rises[1]))
+  share: Share = mix.Percent.units(twentieths * 500)
+  factor: Factor = Millionths.units(quarters * 250_000)
+  is_salt_past_end = 20 * salt > recipe.water.units * (20 - twentieths)
+  for halves in 0..=25 {
+    temperature = Celsius.units(-500 * halves)
+    if is_salt_past_end {
+      expect amount(given, share, temperature, factor) fails :table_ends(:salt, _)
+    } else if first_that_will_do(recipe, given, Aim { share, temperature, factor }) is some(grams) {
+      expect amount(given, share, temperature, factor) == grams
+    } else {
+      expect amount(given, share, temperature, factor) fails :table_ends(:sugar, _)
+    }
+  }
+}

@@ -4,6 +4,7 @@ must only panic explicitly
 import cli
 import io
 import system
+import ./aim { Aim }
 import ./curve
 import ./drop_table { DropTable }
 import ./fraction
@@ -14,15 +15,16 @@ import ./table_file
 
 // Prints how much of an ice cream mix's water is frozen at each temperature.
 data Options {
-  water: Waters,                 // water in the mix; amounts add up
-  sugar: List<(Grams, Factor)>,  // one sugar, and its factor to ordinary sugar; sugars add up
-  salt: List<Grams>,             // salt in the mix, if any; amounts add up
-  sugar_table: cli.File,         // CSV of concentration (g per 100 g of water) and drop (°C)
-  salt_table: cli.File,          // the same for salt
-  frozen: List<Share>,           // find the warmest temperature with at least this much frozen
-  temperatures: List<Celsius>,   // in °C, such as -5 -10 -18; needed unless --frozen is given
+  water: Waters,                   // water in the mix; amounts add up
+  sugar: List<(Grams, Factor)>,    // one sugar, and its factor to ordinary sugar; sugars add up
+  salt: List<Grams>,               // salt in the mix, if any; amounts add up
+  sugar_table: cli.File,           // CSV of concentration (g per 100 g of water) and drop (°C)
+  salt_table: cli.File,            // the same for salt
+  frozen: List<Share>,             // find the warmest temperature with at least this much frozen
+  aim: (Share, Celsius, Factor)?,  // find the least sugar to add for at most this much frozen
+  temperatures: List<Celsius>,     // in °C, such as -5 -10 -18; optional with --frozen or --aim
 }
-  where temperatures.size > 0 or frozen.size > 0,
+  where temperatures.size > 0 or frozen.size > 0 or aim is not none,
     "too few arguments for TEMPERATURE...: expected at least 1"
 
 type Waters = List<Grams> where it.size > 0
@@ -32,6 +34,7 @@ Options is cli.Cli {
   sugar as "--sugar GRAMS FACTOR",
   salt as "--salt GRAMS",
   frozen as "--frozen PERCENT",
+  aim as "--aim PERCENT TEMPERATURE FACTOR",
   temperatures as "TEMPERATURE"
 }
 
@@ -53,9 +56,25 @@ fn write_output(text: Str) {
   }
 }
 
+// cli takes any three arguments as the aim's, and would then say that an option among them is
+// missing.
+fn is_aim_cut_short(arguments: [Text]) -> Bool {
+  for at, argument in arguments {
+    (name, joined_value) = argument.cut('=')
+    values = arguments[at + 1..].first_items(if joined_value is none { 3 } else { 2 })
+    if name == "--aim" and values.any(value => value.starts_with("--")) { return true }
+  }
+
+  false
+}
+
 // The help is written here because cli's own printing ends with 101 if it's lost.
 fn explain_usage(stop: cli.Error) -> u8 {
-  if stop.reason is not :help { return cli.report(stop) }
+  if stop.reason is not :help {
+    if not is_aim_cut_short(Env.args().map(argument => "{argument}")) { return cli.report(stop) }
+    return cli.report(bad_option("--aim needs three values after it: PERCENT TEMPERATURE FACTOR"))
+  }
+
   write_output(stop.help.map(line => "{line}\n").join("")) catch failure { return failure.report() }
   0
 }
@@ -127,6 +146,21 @@ fn read_mix(options: Options, recipe: Recipe) -> Mix {
   }
 }
 
+// Returns the sugar that any aim adds, and the mix that the report is for.
+fn apply_aim(options: Options, take given: Mix) -> (Sugar?, Mix) {
+  (share, temperature, factor) = options.aim else return (none, given)
+  sweetened = aim.sweeten(given, Aim { share, temperature, factor }) catch reason {
+    fail Failure { exit: :refused, message: report.refused_aim_text(reason) }
+  }
+
+  (sweetened.added, sweetened.mix)
+}
+
+fn Options.all_temperatures(self) -> List<Celsius> {
+  (_, aimed, _) = @aim else return @temperatures
+  [aimed] + @temperatures
+}
+
 fn sample_at(mix: Mix, temperature: Celsius) -> Sample {
   :at(temperature, curve.point_at(mix, temperature))
 }
@@ -156,27 +190,37 @@ fn check_answered(samples: [Sample]) {
 }
 
 fn run(options: Options, recipe: Recipe) {
-  // The curve is for the mix that was read, with a row for each temperature, in order.
-  claim before report.curve_text(shown, rows) {
-    rows.size == options.temperatures.size + options.frozen.size
-      and every i, asked in options.temperatures {
+  // The curve is for the mix that was read, once any aim has been applied to it.
+  claim before report.curve_text(advised, shown, _) {
+    any read_mix(_, given) returned loaded {
+      given == recipe and any apply_aim(asked, start) returned applied {
+        asked.aim == options.aim
+          and identical(start, loaded)
+          and identical(applied, (advised, shown))
+      }
+    }
+  }
+
+  // It has a row for each temperature, in order, and then one for each share.
+  claim before report.curve_text(_, _, rows) {
+    rows.size == options.all_temperatures().size + options.frozen.size
+      and every i, asked in options.all_temperatures() {
         rows[i] is :at(temperature, _) and temperature == asked
       }
-      and any read_mix(_, given) returned loaded { given == recipe and identical(loaded, shown) }
   }
 
   // It succeeds only if it has printed that curve and nothing else, and refused no row.
   claim if succeeds {
-    any report.curve_text(_, rows) returned text {
+    any report.curve_text(_, _, rows) returned text {
       io.printed() == text.bytes and every row in rows { row is :at(_, :settled(_, _)) }
     }
   }
 
-  mix = read_mix(options, recipe)
-  samples = options.temperatures.map(temperature => sample_at(mix, temperature))
+  (added, mix) = apply_aim(options, read_mix(options, recipe))
+  samples = options.all_temperatures().map(temperature => sample_at(mix, temperature))
     + options.frozen.map(share => sample_with(mix, share))
 
-  write_output(report.curve_text(mix, samples))
+  write_output(report.curve_text(added, mix, samples))
   check_answered(samples)
 }
 

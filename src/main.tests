@@ -439,6 +439,108 @@ test "a temperature is needed only if nothing else is asked for" with scenarios 
   })
 }
 
+test "an aim says what to add, and then gives the report for the sweeter mix" with scenarios {
+  (temperature, grams, start) =
+    each(("-14.000", "59.353", "-3.299"), ("-16.600", "88.090", "-3.936"))
+  expected = """
+    Add {grams} g of sugar with factor 1.9
+    Initial freezing point: {start} °C
+
+    Temperature (°C)  Ice (g)  Liquid (g)  Frozen (%)
+             {temperature}  453.600     176.400       72.00
+
+    """
+  with_example_tables(() => {
+    expect freeze("--water 630 --sugar 185 1 --salt 3 --aim 72 {temperature} 1.90")
+      == CommandResult { stdout: expected }
+  })
+}
+
+test "the aim's row comes first, and every row is for the sweeter mix" with scenarios {
+  expected = """
+    Add 140.000 g of sugar with factor 1
+    Initial freezing point: -3.550 °C
+
+    Temperature (°C)  Ice (g)  Liquid (g)  Frozen (%)
+             -16.000  450.000     150.000       75.00
+              -5.000  169.481     430.519       28.25
+             -22.000        -           -           -  refused: below -16.000 °C the salt is past its table's end, 10 g per 100 g of water
+              -7.367  300.012     299.988       50.00
+
+    """
+  with_example_tables(() => {
+    expect freeze("--water 600 --sugar 60 1 --salt 15 --frozen 50 -5 --aim 75 -16 1 -22")
+      == CommandResult {
+        ..stopped(1, "refused 1 temperature past the end of a table"),
+        stdout: expected,
+      }
+  })
+}
+
+test "an aim may add nothing" with scenarios {
+  expected = """
+    Add 0.000 g of sugar with factor 1.9
+    Initial freezing point: -1.500 °C
+
+    Temperature (°C)  Ice (g)  Liquid (g)  Frozen (%)
+              -7.200  450.000     150.000       75.00
+              -3.200  300.000     300.000       50.00
+              -1.501    0.353     599.647        0.06
+
+    """
+  with_example_tables(() => {
+    expect freeze("--water 600 --sugar 150 1 --aim 75 -7.2 1.9 --frozen 50 --frozen 0.01")
+      == CommandResult { stdout: expected }
+    expect freeze("--water 600 --aim 75 4 100").stdout.lines()[0]
+      == "Add 0.000 g of sugar with factor 100"
+  })
+}
+
+test "a refused aim prints only the reason" with scenarios {
+  with_example_tables(() => {
+    expect freeze("--water 630 --sugar 185 1 --salt 3 --aim 72 -16.7 1.9 -5")
+      == stopped(1, "--aim is refused: the sugar table ends too soon, at 200 g per 100 g of water")
+    expect freeze("--water 600 --sugar 60 1 --salt 15 --aim 75.01 -16 1")
+      == stopped(1, "--aim is refused: the salt table ends too soon, at 10 g per 100 g of water")
+    expect freeze("--water 9e15 --aim 50 -3 0.000001")
+      == stopped(1, "--aim is refused: the amount to add is too large")
+  })
+}
+
+test "an aim doesn't rescue a mix that starts below the sugar's table" with scenarios {
+  with_tables(() => {
+    write_file("sugar.csv", "concentration,drop\n12.5,0.7\n200,16\n")
+    expect freeze("--water 600 --aim 50 -5 1") == stopped(
+      1,
+      "the mix starts outside the sugar table: it has 0 g of sugar equivalent per 100 g of water, and the table covers 12.5 to 200",
+    )
+  })
+}
+
+test "an aim or a share that's cut short is named, whatever follows it" with scenarios {
+  short = each("--aim", "--aim 72", "--aim 72 -14", "--aim=72 -14", "--frozen")
+  at = each(0..=4)
+  var options: List<Text> = [
+    "--water 600",
+    "--sugar 150 1",
+    "--sugar-table sugar.csv",
+    "--salt-table salt.csv",
+  ]
+  options.insert(at, short)
+  with_tables(() => {
+    printed = run_command(options.join(" "))
+    expect printed.exit_code == 2 and printed.stdout == ""
+    expect printed.stderr.starts_with("freezing-curve: {short.cut(' ').0.cut('=').0}")
+  })
+}
+
+test "the help has --frozen and --aim" with scenarios {
+  with_tables(() => {
+    help = run_command("--help").stdout
+    expect help.contains("--frozen PERCENT ") and help.contains("--aim PERCENT TEMPERATURE FACTOR")
+  })
+}
+
 type Water = Int where 1 <= it <= 1000
 type Small = Int where 0 <= it <= 30
 type FactorTenths = Int where 1 <= it <= 30
@@ -552,6 +654,100 @@ test "the printed curve agrees with a model" (
   })
 }
 
+type Hundredths = Int where 1 <= it <= 9999
+
+// A mix with 1 to 2 g of each solute in every 100 g of water, which most drawn tables cover.
+data Batch { water: Water, sugar: Small, salt: Small, sugar_shape: Shape, salt_shape: Shape }
+
+fn Batch.dissolved(self, name: Str, extra: Small, shape: Shape) -> Dissolved {
+  Dissolved { name, grams: F64(@water * (10 + extra / 3)) / 1000.0, rows: shape.rows() }
+}
+
+// Passes on the batch's model and its options, unless it's refused before anything is asked of it.
+fn with_batch(batch: Batch, scene: fn(Model, Str)) {
+  model = Model {
+    water: F64(batch.water),
+    sugar: batch.dissolved("sugar", batch.sugar, batch.sugar_shape),
+    salt: batch.dissolved("salt", batch.salt, batch.salt_shape),
+  }
+
+  options = "--water {batch.water} --sugar {model.sugar.grams} 1 --salt {model.salt.grams}"
+  with_tables(() => {
+    write_file("sugar.csv", as_csv(model.sugar.rows))
+    write_file("salt.csv", as_csv(model.salt.rows))
+    if model.has_one_table() {
+      expect freeze("{options} --frozen 50 --aim 50 -5 1") == same_tables_refusal()
+    } else if model.outside() is not none {
+      expect freeze("{options} --frozen 50 --aim 50 -5 1") == stopped(1, expected_outside(model))
+    } else {
+      scene(model, options)
+    }
+  })
+}
+
+// Above 0 if the last row has more than this share of the water frozen, and below if it has less.
+fn excess_ice(printed: CommandResult, water: Water, share: Hundredths) -> F64 {
+  milligrams = (number(last_row(printed).words().list()[1]) * 1000.0).round()
+  10.0 * milligrams - F64(share * water)
+}
+
+test "a --frozen row is its temperature's, and the warmest with that share" (
+  batch: Batch,
+  share: Hundredths,
+) with scenarios {
+  percent = (F64(share) / 100.0).to_fixed(2)
+  with_batch(batch, (model, options) => {
+    printed = freeze("{options} --frozen {percent}")
+    row = last_row(printed)
+    words = row.words().list()
+    if words[0] == "-" {
+      expect printed.exit_code == 1 and row == "- - - {percent} {expected_refusal(model)}"
+      expect excess_ice(freeze("{options} {words[6]}"), batch.water, share) < 0.0
+      return
+    }
+
+    expect printed == freeze("{options} {words[0]}")
+    expect_row(row, model, number(words[0]))
+    expect excess_ice(printed, batch.water, share) >= 0.0
+    warmer = (number(words[0]) + 0.001).to_fixed(3)
+    expect excess_ice(freeze("{options} {warmer}"), batch.water, share) < 0.0
+  })
+}
+
+test "an aim's amount gives the same rows when it's listed, and a milligram less won't do" (
+  batch: Batch,
+  share: Hundredths,
+  chill: Width,
+  tenths: FactorTenths,
+) with scenarios {
+  (percent, temperature, factor) = (F64(share) / 100.0, F64(-chill) / 10.0, F64(tenths) / 10.0)
+  with_batch(batch, (model, options) => {
+    printed = freeze("{options} --frozen 40 -6 --aim {percent} {temperature} {factor}")
+    if printed.stdout == "" {
+      short = if model.salt_reaches(percent) { model.sugar } else { model.salt }
+      expect printed == stopped(
+        1,
+        "--aim is refused: the {short.name} table ends too soon, at {short.table_end()} g per 100 g of water",
+      )
+      return
+    }
+
+    expect model.salt_reaches(percent)
+    grams = printed.stdout.words().list()[1]
+    listed = freeze("{options} --sugar {grams} {factor} {temperature} -6 --frozen 40")
+    advice = "Add {grams} g of sugar with factor {factor}\n"
+    expect printed == CommandResult { ..listed, stdout: advice + listed.stdout }
+    expect_row(listed.stdout.lines()[3], model.with_sugar(number(grams) * factor), temperature)
+    alone = freeze("{options} --sugar {grams} {factor} {temperature}")
+    expect excess_ice(alone, batch.water, share) <= 0.0
+    if number(grams) > 0.0 {
+      less =
+        freeze("{options} --sugar {(number(grams) - 0.001).to_fixed(3)} {factor} {temperature}")
+      expect last_row(less).contains("refused") or excess_ice(less, batch.water, share) > 0.0
+    }
+  })
+}
+
 type WaterMilligrams = Int where 0 <= it <= 400_000
 type SaltMilligrams = Int where 0 <= it <= 3000
 
@@ -623,6 +819,13 @@ table BadOption    | option: Str     | value: Str {
   negative_frozen  | "--frozen"      | "-5"
   too_fine_frozen  | "--frozen"      | "50.001"
   missing_frozen   | "--frozen"      | ""
+  aim_at_none      | "--aim"         | "0 -14 1"
+  aim_at_all       | "--aim"         | "100 -14 1"
+  too_fine_aim     | "--aim"         | "72.001 -14 1"
+  too_fine_chill   | "--aim"         | "72 -14.0001 1"
+  zero_aim_factor  | "--aim"         | "72 -14 0"
+  no_aim_factor    | "--aim"         | "72 -14"
+  second_aim       | "--aim"         | "72 -14 1 --aim 72 -14 1"
   more_sugar_table | "--sugar-table" | "sugar.csv"
   more_salt_table  | "--salt-table"  | "sugar.csv"
 }

@@ -31,6 +31,15 @@ pub data Model { water: F64, sugar: Dissolved, salt: Dissolved }
 
 pub fn Model.has_one_table(self) -> Bool { @sugar.rows == @salt.rows }
 
+pub fn Model.with_sugar(self, grams: F64) -> Model {
+  Model { ..self, sugar: Dissolved { ..@sugar, grams: @sugar.grams + grams } }
+}
+
+// Whether the salt's table covers the mix with exactly this percentage of its water frozen.
+pub fn Model.salt_reaches(self, percent: F64) -> Bool {
+  @salt.drop(@water * (100.0 - percent) / 100.0) is not none
+}
+
 // Returns none outside the tables.
 pub fn Model.drop(self, liquid: F64) -> F64? {
   (try @sugar.drop(liquid)) + (try @salt.drop(liquid))

@@ -2,9 +2,10 @@
 must not panic
 
 import unicode
+import ./aim
 import ./curve { Point }
 import ./drop_table { short }
-import ./mix { Celsius, Grams, Mix, Percent, Share, StartsOutside, TableEnd }
+import ./mix { Celsius, Grams, Mix, Percent, Share, StartsOutside, Sugar, TableEnd }
 
 // A row is for a temperature, or for a share that no answered temperature has.
 pub type Sample = at(temperature: Celsius, point: Point) | unreached(wanted: Share, end: TableEnd)
@@ -16,14 +17,19 @@ pub spec fn Sample.is_from(self, mix: Mix) -> Bool {
   }
 }
 
-pub fn curve_text(mix: Mix, samples: [Sample]) -> Text {
+pub fn curve_text(added: Sugar?, mix: Mix, samples: [Sample]) -> Text {
   // No caller can print a row that the proofs in curve.stet don't cover.
   proved require every sample in samples { sample.is_from(mix) }
 
   var rows: List<List<Text>> = [["Temperature (°C)", "Ice (g)", "Liquid (g)", "Frozen (%)"]]
   for sample in samples { rows.push(cells(sample, mix.water)) }
   body = unicode.format_table(rows, [:right, :right, :right, :right])
-  "Initial freezing point: {mix.initial_freezing_point()} °C\n\n{body}"
+  advice = if added is some(sugar) { addition(sugar) } else { "" }
+  "{advice}Initial freezing point: {mix.initial_freezing_point()} °C\n\n{body}"
+}
+
+fn addition(sugar: Sugar) -> Text {
+  "Add {sugar.grams} g of sugar with factor {short(sugar.factor)}\n"
 }
 
 fn cells(sample: Sample, water: Grams) -> List<Text> {
@@ -53,6 +59,16 @@ fn share(ice: Grams, water: Grams) -> Percent {
 fn refusal(end: TableEnd) -> Text {
   "refused: below {end.coldest} °C the {end.ingredient.name} is past its table's end, "
     + "{short(end.concentration)} g per 100 g of water"
+}
+
+pub fn refused_aim_text(reason: aim.Refusal) -> Text {
+  match reason {
+    :table_ends(ingredient, concentration) => {
+      "--aim is refused: the {ingredient.name} table ends too soon, "
+        + "at {short(concentration)} g per 100 g of water"
+    }
+    :too_large => "--aim is refused: the amount to add is too large"
+  }
 }
 
 pub fn outside_text(outside: StartsOutside) -> Text {

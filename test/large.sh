@@ -21,6 +21,26 @@ grep -q 'refused 1,601 temperatures' err
 
 awk 'NR > 3 && $2 != "-" { if ($2 < ice) exit 1; ice = $2 } END { if (ice == 0) exit 1 }' out
 
+# Every share that can be asked for, after an aim. Listing its amount gives the same rows.
+shares=$(awk 'BEGIN { for (i = 1; i < 10000; i++) printf "--frozen %.2f\n", i / 100 }')
+huge='--water 9223372036854775.807 --sugar 2e15 1 --salt 1e13'
+tables='--sugar-table sugar.csv --salt-table salt.csv'
+code=0
+"$PROGRAM" $huge $tables --aim 72 -14 1.9 $shares > out 2> err || code=$?
+test "$code" = 1
+test "$(wc -l < out)" -eq 10004
+
+code=0
+"$PROGRAM" $huge $tables --sugar "$(awk 'NR == 1 { print $2 }' out)" 1.9 -14 $shares \
+  > listed 2> listed_err || code=$?
+test "$code" = 1
+tail -n +2 out | cmp - listed
+cmp err listed_err
+
+awk 'NR == 5 && $4 != "72.00" { exit 1 }
+  NR > 5 && $1 != "-" { if ($1 > last || $4 < (NR - 5) / 100) exit 1; last = $1; answered++ }
+  END { if (answered < 7200) exit 1 }' out
+
 # In scientific format it's the same table: it gives the same curve, and can't be the salt's too.
 awk -F, 'NR == 1 { print; next } { printf "%.8E,%.8E\n", $1, $2 }' sugar.csv > scientific.csv
 mix='--water 600 --sugar 150 1 --salt 3 -3 -5 -12'
