@@ -2,10 +2,12 @@
 // Fractions here have the same units as in mix.stet.
 must not panic
 
-import ./curve
+import ./curve { Point, halfway_through, is_answer, is_ice }
 import ./drop_table { Millionths }
-import ./fraction { Fraction }
+import ./fraction { Fraction, Ratio, order_is_transitive, whole }
 import ./mix { Celsius, Factor, Grams, Ingredient, Mix, Share, Solute, Sugar }
+
+part proofs/aim
 
 pub data Aim { share: Share, temperature: Celsius, factor: Factor }
 
@@ -13,9 +15,50 @@ pub data Sweetened { added: Sugar, mix: Mix }
 
 pub type Refusal = table_ends(ingredient: Ingredient, concentration: Millionths) | too_large
 
+pub spec fn has_at_most(mix: Mix, share: Share, point: Point) -> Bool {
+  point is :settled(ice, _) and 10_000 * ice.units <= share.units * mix.water.units
+}
+
+spec fn most_ice(mix: Mix, share: Share) -> Int {
+  claim 0 <= result < mix.water.units
+
+  (share.units * mix.water.units).floor_div(10_000)
+}
+
+// Whether the aim's temperature is answered with at most its share, as the next lemma shows.
+pub spec fn meets(mix: Mix, aim: Aim) -> Bool {
+  not mix.is_past_tables(aim.temperature)
+    and not is_ice(mix, most_ice(mix, aim.share) + 1, aim.temperature)
+}
+
+pub proof fn row_shows_if_aim_is_met(mix: Mix, aim: Aim, point: Point) {
+  require is_answer(mix, aim.temperature, point)
+  claim meets(mix, aim) == has_at_most(mix, aim.share, point)
+}
+
+// Whether the mix starts inside its tables and meets the aim, once this much is added.
+pub spec fn will_do(given: Mix, aim: Aim, grams: Grams) -> Bool {
+  any sweeter: Mix {
+    sweeter.is_sweetened(given, Sugar { grams, factor: aim.factor }) and meets(sweeter, aim)
+  }
+}
+
+spec fn unfrozen(mix: Mix, share: Share) -> Ratio {
+  claim result.top > 0
+
+  Ratio { top: mix.water.units * (10_000 - share.units), bottom: 10_000 }
+}
+
+pub spec fn is_salt_past_end(mix: Mix, share: Share) -> Bool {
+  end = whole(mix.salt.drops.last_row().concentration.units)
+  not mix.salt.strength(unfrozen(mix, share)).is_at_most(end)
+}
+
 fn ends_too_soon(solute: Solute) -> Refusal { :table_ends(solute.ingredient, solute.drops.end()) }
 
 fn salt_reaches(mix: Mix, share: Share) -> Bool {
+  claim result == not is_salt_past_end(mix, share)
+
   liquid = Fraction(mix.water.units).times(Fraction(10_000 - share.units, 10_000))
   mix.salt.liquid_at_end().is_at_most(liquid)
 }
@@ -23,25 +66,48 @@ fn salt_reaches(mix: Mix, share: Share) -> Bool {
 // The least liquid at which freezing may stop: halfway through the first milligram that would be
 // too much ice, or at the end of the salt's table if that comes first.
 fn last_stop(mix: Mix, share: Share) -> Fraction {
-  most_ice =
-    mix.water.mul_div(share.units, 10_000, :floor) else panic("a share is less than all the water")
-  halfway = curve.liquid_halfway(mix, most_ice.units + 1)
+  claim result.value() == stop_for(mix, share)
+
+  ice = mix.water.mul_div(share.units, 10_000, :floor)
+    else panic("a share is less than all the water")
+  halfway = curve.liquid_halfway(mix, ice.units + 1)
   salt_end = mix.salt.liquid_at_end()
   if salt_end.is_at_most(halfway) { halfway } else { salt_end }
 }
 
 // Whether adding this gives the sugar the drop that's needed, or takes it past its table's end.
 fn is_enough(sugar: Solute, added: Sugar, liquid: Fraction, needed: Fraction) -> Bool {
+  proved require liquid.value().top > 0
+  claim result == suffices(sugar, added, liquid.value(), needed.value())
+
   concentration = sugar.nanograms.plus(added.nanograms()).times(Fraction(100)).over(liquid)
   not sugar.drops.covers(concentration) or needed.is_at_most(sugar.drops.drop_at(concentration))
 }
 
 // Finds the least amount that's enough by bisection. Returns none if even the largest isn't.
 fn least_enough(sugar: Solute, factor: Factor, liquid: Fraction, needed: Fraction) -> Sugar? {
+  proved require liquid.value().top > 0
+  claim terminates
+  claim match result {
+    some(added) => added.factor == factor and is_first(sugar, added, liquid.value(), needed.value())
+    none => not suffices(
+      sugar,
+      Sugar { grams: Grams.units(Int.max_value()), factor },
+      liquid.value(),
+      needed.value(),
+    )
+  }
+
   var least: Grams = 0, most: Grams = Grams.units(Int.max_value())
   if not is_enough(sugar, Sugar { grams: most, factor }, liquid, needed) { return none }
 
   while least < most {
+    invariant least <= most
+    invariant suffices(sugar, Sugar { grams: most, factor }, liquid.value(), needed.value())
+    invariant least == 0
+      or not suffices(sugar, Sugar { grams: least - 0.001, factor }, liquid.value(), needed.value())
+    decreases most.units - least.units
+
     middle: Grams = Grams.units(least.units + (most.units - least.units) / 2)
     if is_enough(sugar, Sugar { grams: middle, factor }, liquid, needed) {
       most = middle
@@ -54,21 +120,67 @@ fn least_enough(sugar: Solute, factor: Factor, liquid: Fraction, needed: Fractio
 }
 
 pub fn sweeten(mix: Mix, aim: Aim) -> Sweetened {
+  claim if succeeds {
+    result.added.factor == aim.factor
+      and result.mix.is_sweetened(mix, result.added)
+      and meets(result.mix, aim)
+  }
+
+  // No smaller amount will do, and if it's refused for anything but the salt then none will.
+  claim if succeeds {
+    every grams: Grams {
+      if grams < result.added.grams { not will_do(mix, aim, grams) }
+    }
+  }
+
+  claim if is_salt_past_end(mix, aim.share) {
+    fails
+  } else {
+    succeeds or every grams: Grams { not will_do(mix, aim, grams) }
+  }
+
+  // A refusal names the salt just when it's past its end, and gives the named table's last row.
+  claim if fails reason {
+    if is_salt_past_end(mix, aim.share) {
+      reason == :table_ends(:salt, mix.salt.drops.last_row().concentration)
+    } else {
+      reason is :too_large
+        or reason == :table_ends(:sugar, mix.sugar.drops.last_row().concentration)
+    }
+  }
+
   if not salt_reaches(mix, aim.share) { fail ends_too_soon(mix.salt) }
 
   // Freezing stops in time if the sugar makes up whatever drop the salt leaves.
   liquid = last_stop(mix, aim.share)
+  proof stop_is_covered(mix, aim.share)
   salt_drop = mix.salt.drops.drop_at(mix.salt.concentration(liquid))
   needed = Fraction(-1000).times(Fraction(aim.temperature.units)).minus(salt_drop)
+  prove needed.value() == drop_needed(mix, aim)
   if not needed.is_at_most(Fraction(mix.sugar.drops.last_drop().units)) {
+    proof nothing_beats_last_drop(mix, aim)
     fail ends_too_soon(mix.sugar)
   }
 
-  added = least_enough(mix.sugar, aim.factor, liquid, needed) else fail Refusal.too_large
+  added = least_enough(mix.sugar, aim.factor, liquid, needed) else {
+    proof no_less_will_do(mix, aim, Grams.units(Int.max_value()))
+    fail Refusal.too_large
+  }
+
+  proof first_is_least(mix, aim, added)
 
   // The first amount that passes the table's end at that liquid may still do, if freezing stops
   // sooner. If it doesn't, more won't help, since the table then ends where the salt is weaker.
-  sweeter = mix.with_sugar(added) else fail ends_too_soon(mix.sugar)
-  if curve.point_at(sweeter, aim.temperature) is :past_table(_) { fail ends_too_soon(mix.sugar) }
+  sweeter = mix.with_sugar(added) else {
+    proof more_starts_outside_too(mix, aim, added)
+    fail ends_too_soon(mix.sugar)
+  }
+
+  if curve.point_at(sweeter, aim.temperature) is :past_table(_) {
+    proof more_is_refused_too(mix, aim, added, sweeter)
+    fail ends_too_soon(mix.sugar)
+  }
+
+  proof enough_meets_aim(mix, aim, added, sweeter)
   Sweetened { added, mix: sweeter }
 }

@@ -209,8 +209,30 @@ pub fn Mix.new(recipe: Recipe, sugar_table: DropTable, salt_table: DropTable) ->
   Mix { water: recipe.water, sugar, salt }
 }
 
+pub spec fn Solute.weight_with(self, added: Sugar) -> Ratio {
+  @nanograms.value().plus(whole(added.grams.units * added.factor.units))
+}
+
+pub spec fn Solute.strength_with(self, added: Sugar, liquid: Ratio) -> Ratio {
+  require liquid.top > 0
+
+  @weight_with(added).times(whole(100)).over(liquid)
+}
+
+// Whether this is the given mix with one more sugar, and no other change.
+pub spec fn Mix.is_sweetened(self, given: Mix, added: Sugar) -> Bool {
+  @water == given.water
+    and @sugar.nanograms.value() == given.sugar.weight_with(added)
+    and identical(@sugar.drops, given.sugar.drops)
+    and @salt.nanograms.value() == given.salt.nanograms.value()
+    and identical(@salt.drops, given.salt.drops)
+}
+
 // Returns none if the mix would then start outside the sugar's table.
 pub fn Mix.with_sugar(self, added: Sugar) -> Mix? {
+  claim (result is not none) == @sugar.drops.spans(@sugar.strength_with(added, whole(@water.units)))
+  claim if result is some(sweeter) { sweeter.is_sweetened(self, added) }
+
   sugar = Solute { ..@sugar, nanograms: @sugar.nanograms.plus(added.nanograms()) }
   if not sugar.drops.covers(sugar.concentration(Fraction(@water.units))) { return none }
   Mix { ..self, sugar }

@@ -1,6 +1,6 @@
 part of mix
 
-proof fn end_is_least_liquid(solute: Solute, liquid: Ratio) {
+pub proof fn end_is_least_liquid(solute: Solute, liquid: Ratio) {
   require liquid.top > 0
   claim solute.least_liquid().is_at_most(liquid)
     == solute.strength(liquid).is_at_most(whole(solute.drops.last_row().concentration.units))
@@ -11,7 +11,7 @@ proof fn less_liquid_is_stronger(solute: Solute, less: Ratio, more: Ratio) {
   claim more.top > 0 and solute.strength(more).is_at_most(solute.strength(less))
 }
 
-proof fn freezing_stays_past_start(solute: Solute, less: Ratio, more: Ratio) {
+pub proof fn freezing_stays_past_start(solute: Solute, less: Ratio, more: Ratio) {
   require less.top > 0,
     more.top > 0,
     less.is_at_most(more),
@@ -24,7 +24,7 @@ proof fn freezing_stays_past_start(solute: Solute, less: Ratio, more: Ratio) {
   fraction.order_is_transitive(start, solute.strength(more), solute.strength(less))
 }
 
-proof fn solute_drops_less(solute: Solute, less: Ratio, more: Ratio, water: Ratio) {
+pub proof fn solute_drops_less(solute: Solute, less: Ratio, more: Ratio, water: Ratio) {
   require less.top > 0, water.top > 0, less.is_at_most(more), more.is_at_most(water)
   require solute.drops.spans(solute.strength(less)), solute.drops.spans(solute.strength(water))
   claim more.top > 0 and solute.drops.spans(solute.strength(more))
