@@ -54,6 +54,20 @@ pub spec fn is_salt_past_end(mix: Mix, share: Share) -> Bool {
   not mix.salt.strength(unfrozen(mix, share)).is_at_most(end)
 }
 
+// Whether adding this gives the sweeter mix, which meets the aim, and no smaller amount will do.
+pub spec fn is_least(given: Mix, aim: Aim, added: Sugar, sweeter: Mix) -> Bool {
+  added.factor == aim.factor
+    and sweeter.is_sweetened(given, added)
+    and meets(sweeter, aim)
+    and every grams: Grams {
+      if grams < added.grams { not will_do(given, aim, grams) }
+    }
+}
+
+pub spec fn is_out_of_reach(given: Mix, aim: Aim) -> Bool {
+  is_salt_past_end(given, aim.share) or every grams: Grams { not will_do(given, aim, grams) }
+}
+
 fn ends_too_soon(solute: Solute) -> Refusal { :table_ends(solute.ingredient, solute.drops.end()) }
 
 fn salt_reaches(mix: Mix, share: Share) -> Bool {
@@ -121,22 +135,9 @@ fn least_enough(sugar: Solute, factor: Factor, liquid: Fraction, needed: Fractio
 
 pub fn sweeten(mix: Mix, aim: Aim) -> Sweetened {
   claim if succeeds {
-    result.added.factor == aim.factor
-      and result.mix.is_sweetened(mix, result.added)
-      and meets(result.mix, aim)
-  }
-
-  // No smaller amount will do, and if it's refused for anything but the salt then none will.
-  claim if succeeds {
-    every grams: Grams {
-      if grams < result.added.grams { not will_do(mix, aim, grams) }
-    }
-  }
-
-  claim if is_salt_past_end(mix, aim.share) {
-    fails
+    is_least(mix, aim, result.added, result.mix) and not is_salt_past_end(mix, aim.share)
   } else {
-    succeeds or every grams: Grams { not will_do(mix, aim, grams) }
+    is_out_of_reach(mix, aim)
   }
 
   // A refusal names the salt just when it's past its end, and gives the named table's last row.

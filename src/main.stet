@@ -148,6 +148,18 @@ fn read_mix(options: Options, recipe: Recipe) -> Mix {
 
 // Returns the sugar that any aim adds, and the mix that the report is for.
 fn apply_aim(options: Options, take given: Mix) -> (Sugar?, Mix) {
+  claim match options.aim {
+    none => succeeds and result.0 is none and identical(result.1, old given)
+    some((most, at, by_factor)) => {
+      asked = Aim { share: most, temperature: at, factor: by_factor }
+      if succeeds {
+        result.0 is some(added) and aim.is_least(old given, asked, added, result.1)
+      } else {
+        aim.is_out_of_reach(old given, asked)
+      }
+    }
+  }
+
   (share, temperature, factor) = options.aim else return (none, given)
   sweetened = aim.sweeten(given, Aim { share, temperature, factor }) catch reason {
     fail Failure { exit: :refused, message: report.refused_aim_text(reason) }
@@ -165,7 +177,16 @@ fn sample_at(mix: Mix, temperature: Celsius) -> Sample {
   :at(temperature, curve.point_at(mix, temperature))
 }
 
+spec fn is_row_for(mix: Mix, share: Share, row: Sample) -> Bool {
+  match row {
+    :at(temperature, _) => frozen.is_warmest(mix, share, :at(temperature))
+    :unreached(wanted, end) => wanted == share and frozen.is_warmest(mix, share, :past_table(end))
+  }
+}
+
 fn sample_with(mix: Mix, share: Share) -> Sample {
+  claim result.is_from(mix) and is_row_for(mix, share, result)
+
   match frozen.warmest(mix, share) {
     :at(temperature) => sample_at(mix, temperature)
     :past_table(end) => :unreached(share, end)
@@ -207,6 +228,12 @@ fn run(options: Options, recipe: Recipe) {
       and every i, asked in options.all_temperatures() {
         rows[i] is :at(temperature, _) and temperature == asked
       }
+  }
+
+  claim before report.curve_text(_, shown, rows) {
+    every i, share in options.frozen {
+      rows.get(options.all_temperatures().size + i) is some(row) and is_row_for(shown, share, row)
+    }
   }
 
   // It succeeds only if it has printed that curve and nothing else, and refused no row.

@@ -228,6 +228,12 @@ pub spec fn Mix.is_sweetened(self, given: Mix, added: Sugar) -> Bool {
     and identical(@salt.drops, given.salt.drops)
 }
 
+// Adding a sugar to a mix comes to the same weight as listing it anywhere among the recipe's.
+pub proof fn adding_is_listing(sugar: Solute, earlier: [Sugar], added: Sugar, later: [Sugar]) {
+  require sugar.nanograms.value() == sugar_equivalent(earlier + later)
+  claim sugar.weight_with(added) == sugar_equivalent(earlier + [added] + later)
+}
+
 // Returns none if the mix would then start outside the sugar's table.
 pub fn Mix.with_sugar(self, added: Sugar) -> Mix? {
   claim (result is not none) == @sugar.drops.spans(@sugar.strength_with(added, whole(@water.units)))
