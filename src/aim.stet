@@ -116,7 +116,7 @@ fn least_enough(sugar: Solute, factor: Factor, liquid: Fraction, needed: Fractio
   if not is_enough(sugar, Sugar { grams: most, factor }, liquid, needed) { return none }
 
   while least < most {
-    invariant least <= most
+    // `most` is enough, and a milligram less than `least` isn't.
     invariant suffices(sugar, Sugar { grams: most, factor }, liquid.value(), needed.value())
     invariant least == 0
       or not suffices(sugar, Sugar { grams: least - 0.001, factor }, liquid.value(), needed.value())

@@ -65,9 +65,6 @@ pub proof fn larger_share_is_never_warmer(
   require small <= large, is_warmest(mix, small, for_small)
   require is_warmest(mix, large, :at(cold)), is_answer(mix, cold, at_cold)
   claim for_small is :at(warm) and cold <= warm
-
-  prove agrees(mix, large, :at(cold), cold, at_cold)
-  prove agrees(mix, small, for_small, cold, at_cold)
 }
 
 proof fn one_milligram_decides(mix: Mix, share: Share, nth: Int) {

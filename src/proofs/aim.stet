@@ -40,9 +40,7 @@ proof fn stop_is_covered(given: Mix, share: Share) {
   claim whole(given.sugar.drops.rows[0].concentration.units).is_at_most(given.sugar.strength(stop))
 
   mix.end_is_least_liquid(given.salt, water)
-  mix.end_is_least_liquid(given.salt, stop)
   mix.freezing_stays_past_start(given.salt, stop, water)
-  mix.freezing_stays_past_start(given.sugar, stop, water)
 }
 
 // If the tables reach the last stop, the aim is met just when freezing has stopped by then.
@@ -55,12 +53,10 @@ proof fn stop_decides(given: Mix, aim: Aim) {
 
   halfway = halfway_through(given, most_ice(given, aim.share) + 1)
   least = given.least_liquid()
-  stop_is_covered(given, aim.share)
   mix.tables_reach_least_liquid(given)
   if least.top > 0 { mix.more_liquid_drops_less(given, least, stop) }
   if not given.salt.least_liquid().is_at_most(halfway) {
     mix.end_is_least_liquid(given.salt, halfway)
-    prove stop.is_at_most(least) and least.top > 0
     mix.more_liquid_drops_less(given, stop, least)
   }
 }
@@ -78,7 +74,6 @@ proof fn table_end_decides(given: Mix, aim: Aim) {
   stop_is_covered(given, aim.share)
   if given.spans(halfway) { mix.more_liquid_drops_less(given, halfway, stop) }
   mix.end_is_least_liquid(given.sugar, stop)
-  order_is_transitive(given.salt.least_liquid(), stop, given.sugar.least_liquid())
 }
 
 proof fn minus_moves_across(total: Ratio, a: Ratio, b: Ratio) {
@@ -97,7 +92,6 @@ proof fn enough_meets_aim(given: Mix, aim: Aim, added: Sugar, sweeter: Mix) {
   }
 
   prove stop_for(sweeter, aim.share) == stop
-  prove sweeter.sugar.strength(stop) == given.sugar.strength_with(added, stop)
   prove sweeter.salt.drop(stop) == given.salt.drop(stop)
   stop_is_covered(sweeter, aim.share)
   minus_moves_across(
@@ -111,8 +105,6 @@ proof fn enough_meets_aim(given: Mix, aim: Aim, added: Sugar, sweeter: Mix) {
 proof fn more_is_stronger(sugar: Solute, less: Sugar, more: Sugar, liquid: Ratio) {
   require less.factor == more.factor, less.grams <= more.grams, liquid.top > 0
   claim sugar.strength_with(less, liquid).is_at_most(sugar.strength_with(more, liquid))
-
-  prove sugar.weight_with(less).is_at_most(sugar.weight_with(more))
 
   fraction.times_keeps_order(
     sugar.weight_with(less),
@@ -137,7 +129,6 @@ proof fn more_suffices_too(given: Mix, aim: Aim, less: Sugar, more: Sugar, sweet
     more_is_stronger(given.sugar, less, more, stop)
     order_is_transitive(weak, strong, whole(drops.last_row().concentration.units))
     drop_table.stronger_drops_more(drops, weak, strong)
-    order_is_transitive(drop_needed(given, aim), drops.reading(weak), drops.reading(strong))
   }
 }
 
@@ -209,8 +200,6 @@ proof fn nothing_beats_last_drop(given: Mix, aim: Aim) {
         not meets(sweeter, aim)
       }
     } by {
-      prove stop_for(sweeter, aim.share) == stop_for(given, aim.share)
-      prove drop_needed(sweeter, aim) == drop_needed(given, aim)
       if meets(sweeter, aim) { meeting_takes_a_listed_drop(sweeter, aim) }
     }
   }
@@ -223,19 +212,8 @@ proof fn less_starts_inside_too(given: Mix, less: Sugar, more: Sugar, sweeter: M
   spec strength = given.sugar.strength_with(less, water)
   claim given.sugar.drops.spans(strength)
 
-  drops = given.sugar.drops
   more_is_stronger(given.sugar, Sugar { ..less, grams: 0 }, less, water)
   more_is_stronger(given.sugar, less, more, water)
-  order_is_transitive(
-    whole(drops.rows[0].concentration.units),
-    given.sugar.strength(water),
-    strength,
-  )
-  order_is_transitive(
-    strength,
-    sweeter.sugar.strength(water),
-    whole(drops.last_row().concentration.units),
-  )
 }
 
 proof fn more_starts_outside_too(given: Mix, aim: Aim, added: Sugar) {
