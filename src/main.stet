@@ -169,6 +169,11 @@ fn apply_aim(options: Options, take given: Mix) -> (Sugar?, Mix) {
 }
 
 fn Options.all_temperatures(self) -> List<Celsius> {
+  claim match @aim {
+    some((_, first, _)) => result.first() == first and result[1..] == @temperatures
+    none => result == @temperatures
+  }
+
   (_, aimed, _) = @aim else return @temperatures
   [aimed] + @temperatures
 }
