@@ -32,18 +32,60 @@ Build it with `stet release -o out/freezing-curve`. Then:
   recipe.
 - **Begin a table with the row `0,0`** if a mix may have none of that ingredient. No row is assumed,
   so a mix with no salt is outside a salt table that starts above 0, and is refused.
-- **The exit code** is 0 if every temperature was answered, 1 if the mix or a temperature was
-  outside the tables, 2 for a bad option or table, and 3 if the output couldn't be written.
+- **The exit code** is 0 if everything was answered, 1 if the mix, a temperature, a share or the aim
+  was refused, 2 for a bad option or table, and 3 if the output couldn't be written.
 
 Some slips can't be told from what was meant:
 - Any number that's left over is a temperature. So `--salt 4 6` is 4 g of salt, and asks for a row
   at 6 °C.
 - A forgotten factor isn't caught if a temperature above 0 follows the grams. `--sugar 185 4 -3` is
-  a sugar with a factor of 4, at -3 °C.
+  a sugar with a factor of 4, at -3 °C. The same goes for `--aim 72 -14 4`.
+
+## Working back from a share
+To find the sugar that leaves 72% frozen in a cabinet at -14 °C, and where to draw that mix at 50%:
+
+    $ out/freezing-curve --water 630 --sugar 185 1 --salt 3 --aim 72 -14 1.9 --frozen 50 \
+        --sugar-table example/sugar.csv --salt-table example/salt.csv
+    Add 59.353 g of sugar with factor 1.9
+    Initial freezing point: -3.299 °C
+
+    Temperature (°C)  Ice (g)  Liquid (g)  Frozen (%)
+             -14.000  453.600     176.400       72.00
+              -7.312  315.001     314.999       50.00
+
+Without `--aim`, the rows are for the mix as it is:
+
+    $ out/freezing-curve --water 630 --sugar 185 1 --salt 3 --frozen 50 --frozen 90 \
+        --sugar-table example/sugar.csv --salt-table example/salt.csv
+    Initial freezing point: -2.082 °C
+
+    Temperature (°C)  Ice (g)  Liquid (g)  Frozen (%)
+              -4.435  315.005     314.995       50.00
+                   -        -           -       90.00  refused: below -17.504 °C the sugar is past its table's end, 200 g per 100 g of water
+    freezing-curve: refused 1 --frozen share past the end of a table
+
+- **A PERCENT** is more than 0 and less than 100, with up to 2 decimal places. It's compared exactly
+  with a row's ice over the starting water, and not with the rounded percentage.
+- **`--frozen PERCENT`** may be given any number of times. Each adds the row for the warmest
+  temperature that has at least that share, so it may show more.
+- **`--aim PERCENT TEMPERATURE FACTOR`** may be given once. It finds the least dry sugar with that
+  factor to add, so that the temperature is answered with at most that share. The whole report is
+  then for the mix with that sugar in it.
+- **The aim is refused,** with no report, if the salt would be past its table's end with exactly
+  PERCENT frozen, even if the mix is already soft enough. It's also refused if no amount will do,
+  because the sugar's table ends too soon or the amount is too large for `--sugar`. The mix as you
+  gave it still has to start inside both tables.
+- **The rows** are the aim's, then your temperatures, then the `--frozen` ones. With either option
+  you may leave the temperatures out.
+
+The aim has two limits:
+- It never takes sugar away. To cut one down, leave it out and aim with its factor.
+- It adds no water. A syrup's water is yours to list with `--water`.
 
 ## How it works
 Each table is read along straight lines between its rows, and the two drops are added. The ice is
-found by bisection, in exact fractions, and is rounded only at the end, to the nearest milligram.
+found by bisection, in exact fractions, and is rounded only at the end, to the nearest milligram. An
+aim's amount is found by bisection too. A `--frozen` temperature is read straight from the tables.
 
 ## What's proved
 Once the options have been read, the recipe has exactly the total of their water, the total of their
@@ -73,8 +115,21 @@ For every mix, pair of accepted tables and temperature:
 - The search ends, and each round at least halves the range that holds the answer.
 - Neither the calculation nor the report can stop on an overflow or any other internal check.
 
-The report gets one such answer for each temperature, in the order asked. A run that has read
-its options only counts as a success if it has printed that report and refused no temperature.
+For every share and aim too:
+- A `--frozen` row is the answer for its temperature, and has at least the share. Every warmer
+  temperature is answered with less, and a larger share is never warmer.
+- A share is refused just when no answered temperature has that much, and with the reason that a
+  refused temperature would have.
+- With an aim's amount, its temperature is answered with at most the share, and with no smaller
+  amount is it. The mix then has just the sugar that listing that amount would give it, and the same
+  water, salt and tables. That the printed rows are then the same is only tested.
+- An aim is refused just when the salt would be past its table's end, or no amount will do. The
+  refusal names the salt in just the first case, and gives the last concentration of a table that it
+  names. The choice between the sugar's table and "too large" is only tested.
+- Neither option reads a table past its end, or can stop on an internal check.
+
+The report gets one such answer for the aim, each temperature and each share, in that order. A run
+that has read its options only counts as a success if it has printed that report and refused no row.
 Giving it the right exit code is only tested.
 
 **The proofs start** from the options and the tables' rows as they were read, and **stop** at the
@@ -94,7 +149,9 @@ and a temperature, and that each number is small enough and has few enough decim
   too.
 - **The printed text.** Each number and each refusal is compared with a separate model, on generated
   mixes and tables. That the other rows are still printed beside a refusal is tested there too.
-- **The messages** for a bad option or table.
+- **Working back, as it's printed.** On generated mixes, a `--frozen` row is compared with a run at
+  its temperature, and an aim's report with a run that lists its amount.
+- **The messages** for a bad option or table, and for a refused aim.
 - **The exit codes,** including 3 for a closed pipe and a full disk.
-- **Size.** Scripts run a table of 100,000 rows at 10,000 temperatures, and a mix given in 20,000
-  amounts.
+- **Size.** Scripts run a table of 100,000 rows at 10,000 temperatures, and with an aim and all
+  9,999 shares. They also run a mix given in 20,000 amounts.
