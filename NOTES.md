@@ -1,7 +1,11 @@
 # Notes
 
 ## Open questions about the spec
-None.
+- The `--scale` ticket doesn't say which way to round. It's always up, since any less sugar would
+  leave more than the share frozen, or the aim's temperature unanswered (rule 14).
+- Nor does it say what happens if the rounded amount takes the mix past the sugar's table, at the
+  start or at the aim's temperature, or is more than `--sugar` accepts. No whole number of steps
+  will do then, so the aim is refused (rules 14 and 15), though it's answered without `--scale`.
 
 ## Rules that must always hold
 1. Colder never means less ice.
@@ -23,11 +27,14 @@ None.
 12. How a number is written in my tables never changes the curve.
 13. A `--frozen` row is the one that I'd get by asking for its temperature. It has at least the
     share, and a thousandth of a degree warmer has less. A larger share is never warmer.
-14. An aim's amount gives at most the share that I asked for, and no smaller amount does. If I list
+14. An aim's amount is a whole number of my scale's steps, which are milligrams without `--scale`.
+    It gives at most the share that I asked for, and no smaller number of steps does. If I list
     that amount with `--sugar` myself, I get the same rows.
-15. Neither option extends my tables. A `--frozen` share is refused just when no answered
-    temperature has that much. An aim is refused just when the salt would be past its table's end
-    with exactly its share frozen, or no amount that `--sugar` accepts will do.
+15. No option extends my tables. A `--frozen` share is refused just when no answered temperature has
+    that much. An aim is refused just when the salt would be past its table's end with exactly its
+    share frozen, or no whole number of steps that `--sugar` accepts will do.
+16. `--scale` moves the aim's amount by less than a step, and rounds nothing else. An aim that's
+    refused without it is refused with it, with the same message.
 
 ## Other rules that a user would notice
 - A factor of 0 is a bad option, even for 0 g, and the message asks whether it was left out. An
@@ -68,6 +75,6 @@ None.
   outside both, it names the sugar's too.
 - A refused aim has its own order. It names the salt's table if the share is past that one's end,
   whatever the sugar does. It says that the amount is too large only if the sugar's table has the
-  drop that's needed, and the most that `--sugar` accepts falls short of it. Otherwise it names the
-  sugar's table.
+  drop that's needed, and the most that `--sugar` accepts falls short of it, or if an amount that
+  would do is rounded by `--scale` to more than that. Otherwise it names the sugar's table.
 - Standard error counts refused temperatures and refused `--frozen` shares separately.
