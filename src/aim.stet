@@ -9,7 +9,12 @@ import ./mix { Celsius, Factor, Grams, Ingredient, Mix, Share, Solute, Sugar }
 
 part proofs/aim
 
-pub data Aim { share: Share, temperature: Celsius, factor: Factor }
+// What the user's scale reads in. Only a whole number of these can be added.
+pub type Step = Grams where it > 0, "a step has to be more than 0"
+
+pub const finest_step: Step = 0.001
+
+pub data Aim { share: Share, temperature: Celsius, factor: Factor, step: Step }
 
 pub data Sweetened { added: Sugar, mix: Mix }
 
@@ -133,6 +138,29 @@ fn least_enough(sugar: Solute, factor: Factor, liquid: Fraction, needed: Fractio
   Sugar { grams: least, factor }
 }
 
+// Returns none if that's too large for an amount.
+fn round_up(grams: Grams, step: Step) -> Grams? {
+  Grams.units(try grams.units.ceil_div(step.units).checked_mul(step.units))
+}
+
+// An amount that's enough only because it passes the table's end at the last stop may still do, if
+// freezing stops sooner. If it doesn't, more won't help, since the table then ends where the salt
+// is weaker.
+fn add_enough(mix: Mix, aim: Aim, added: Sugar) -> Mix {
+  sweeter = mix.with_sugar(added) else {
+    proof more_starts_outside_too(mix, aim, added)
+    fail ends_too_soon(mix.sugar)
+  }
+
+  if curve.point_at(sweeter, aim.temperature) is :past_table(_) {
+    proof more_is_refused_too(mix, aim, added, sweeter)
+    fail ends_too_soon(mix.sugar)
+  }
+
+  proof enough_meets_aim(mix, aim, added, sweeter)
+  sweeter
+}
+
 pub fn sweeten(mix: Mix, aim: Aim) -> Sweetened {
   claim if succeeds {
     is_least(mix, aim, result.added, result.mix) and not is_salt_past_end(mix, aim.share)
@@ -163,25 +191,19 @@ pub fn sweeten(mix: Mix, aim: Aim) -> Sweetened {
     fail ends_too_soon(mix.sugar)
   }
 
-  added = least_enough(mix.sugar, aim.factor, liquid, needed) else {
+  least = least_enough(mix.sugar, aim.factor, liquid, needed) else {
     proof no_less_will_do(mix, aim, Grams.units(Int.max_value()))
     fail Refusal.too_large
   }
 
-  proof first_is_least(mix, aim, added)
+  proof first_is_least(mix, aim, least)
 
-  // The first amount that passes the table's end at that liquid may still do, if freezing stops
-  // sooner. If it doesn't, more won't help, since the table then ends where the salt is weaker.
-  sweeter = mix.with_sugar(added) else {
-    proof more_starts_outside_too(mix, aim, added)
-    fail ends_too_soon(mix.sugar)
+  // The step below may be nearer, but it isn't enough.
+  grams = round_up(least.grams, aim.step) else {
+    _ = add_enough(mix, aim, least)  // An aim that no scale could meet keeps its own reason.
+    fail Refusal.too_large
   }
 
-  if curve.point_at(sweeter, aim.temperature) is :past_table(_) {
-    proof more_is_refused_too(mix, aim, added, sweeter)
-    fail ends_too_soon(mix.sugar)
-  }
-
-  proof enough_meets_aim(mix, aim, added, sweeter)
-  Sweetened { added, mix: sweeter }
+  added = Sugar { ..least, grams }
+  Sweetened { added, mix: add_enough(mix, aim, added) }
 }

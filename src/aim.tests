@@ -1,7 +1,13 @@
 import ./samples { mix_of, recipe_of, salt_table, sugar_table, table_of }
 
-fn amount(sample: Mix, share: Share, temperature: Celsius, factor: Factor = 1) -> Grams {
-  sweeten(sample, Aim { share, temperature, factor }).added.grams
+fn amount(
+  sample: Mix,
+  share: Share,
+  temperature: Celsius,
+  factor: Factor = 1,
+  step: Step = 0.001,
+) -> Grams {
+  sweeten(sample, Aim { share, temperature, factor, step }).added.grams
 }
 
 test "the sugar makes up the drop that the salt leaves, by its factor" {
@@ -67,6 +73,45 @@ test "the furthest temperatures don't overflow" {
   expect amount(mix_of(600, 50, 3), 50, Celsius.units(Int.min_value())) fails :table_ends(:sugar, _)
 }
 
+test "an amount is rounded up to the scale, even if the step below is nearer" {
+  expect amount(mix_of(600, 50, 3), 75, -8.2, step: 0.003) == 100.002
+  expect amount(mix_of(600, 50, 3), 75, -8.2, step: 99.999) == 199.998
+  expect amount(mix_of(600, 50, 3), 75, -8.2, step: 500) == 500
+}
+
+test "a whole number of steps stays as it is, and so does 0" {
+  expect amount(mix_of(600, 50, 3), 75, -8.2, step: each(0.5, 50, 100)) == 100
+  expect amount(mix_of(600, 150, 3), 75, -8.2, step: each(0.5, 9e15)) == 0
+}
+
+test "a step that overshoots will do only if the temperature is still answered" {
+  // With 300 g of sugar in all, its table ends at -17.2 °C. With more, it ends warmer.
+  expect amount(mix_of(600, 50, 3), 75, -17.2, step: 50) == 250
+  expect amount(mix_of(600, 50, 3), 75, -17.2, step: 250.001) fails :table_ends(:sugar, _)
+}
+
+test "a step that overshoots will do only if the mix still starts inside its table" {
+  expect amount(mix_of(600, 50, 3), 75, -8.2, step: 1150) == 1150
+  expect amount(mix_of(600, 50, 3), 75, -8.2, step: 1150.001) fails :table_ends(:sugar, _)
+}
+
+test "an amount may be rounded up to the largest, but no further" {
+  // This takes 7.5e15 g.
+  sample = mix_of(9e15, 0, 0)
+  largest: Step = 9_223_372_036_854_775.807
+  expect amount(sample, 50, -3, factor: 0.3, step: largest) == largest
+  expect amount(sample, 50, -3, factor: 0.3, step: 4_611_686_018_427_387.903) == largest - 0.001
+  expect amount(sample, 50, -3, factor: 0.3, step: 4_611_686_018_427_387.904) fails :too_large
+}
+
+test "an aim that's refused keeps its reason, even if rounding would make its amount too large" {
+  // Only the table's very end has the drop, and the milligram that reaches it, at about 7e15 g,
+  // goes past it.
+  sample = mix_of(9e15, 0, 4.5e13)
+  step: Step = each(0.001, 5e15)
+  expect amount(sample, 50, -16.6, 1.3, step) fails :table_ends(:sugar, _)
+}
+
 type Few = Int where 0 <= it <= 3
 type Tiny = Int where 1 <= it <= 40
 type Twentieths = Int where 1 <= it <= 19
@@ -88,32 +133,35 @@ fn first_that_will_do(recipe: mix.Recipe, given: Mix, aim: Aim) -> Grams? {
       return grams
     }
 
-    grams += 0.001
+    grams += aim.step
   }
 }
 
 // In a mix of a few milligrams, rounding and the tables' ends decide most answers.
-test "the amount is the first that's found by trying every milligram" (
+test "the amount is the first that's found by trying every milligram, or every step" (
   water: Tiny,
   sugar: Few,
   salt: Few,
   rises: [(Few, Few); 2],
   twentieths: Twentieths,
   quarters: Tiny,
+  milligrams: Tiny,
 ) {
   recipe = recipe_of(Grams.units(water + 2), Grams.units(sugar), Grams.units(salt))
   given = Mix(recipe, drawn_table(50, 200, rises[0]), drawn_table(20, 100, rises[1]))
   share: Share = mix.Percent.units(twentieths * 500)
   factor: Factor = Millionths.units(quarters * 250_000)
+  step: Step = Grams.units(each(1, milligrams))
   is_salt_past_end = 20 * salt > recipe.water.units * (20 - twentieths)
   for halves in 0..=25 {
     temperature = Celsius.units(-500 * halves)
     if is_salt_past_end {
-      expect amount(given, share, temperature, factor) fails :table_ends(:salt, _)
-    } else if first_that_will_do(recipe, given, Aim { share, temperature, factor }) is some(grams) {
-      expect amount(given, share, temperature, factor) == grams
+      expect amount(given, share, temperature, factor, step) fails :table_ends(:salt, _)
+    } else if first_that_will_do(recipe, given, Aim { share, temperature, factor, step })
+        is some(grams) {
+      expect amount(given, share, temperature, factor, step) == grams
     } else {
-      expect amount(given, share, temperature, factor) fails :table_ends(:sugar, _)
+      expect amount(given, share, temperature, factor, step) fails :table_ends(:sugar, _)
     }
   }
 }

@@ -151,7 +151,7 @@ fn apply_aim(options: Options, take given: Mix) -> (Sugar?, Mix) {
   claim match options.aim {
     none => succeeds and result.0 is none and identical(result.1, old given)
     some((most, at, by_factor)) => {
-      asked = Aim { share: most, temperature: at, factor: by_factor }
+      asked = Aim { share: most, temperature: at, factor: by_factor, step: aim.finest_step }
       if succeeds {
         result.0 is some(added) and aim.is_least(old given, asked, added, result.1)
       } else {
@@ -161,7 +161,12 @@ fn apply_aim(options: Options, take given: Mix) -> (Sugar?, Mix) {
   }
 
   (share, temperature, factor) = options.aim else return (none, given)
-  sweetened = aim.sweeten(given, Aim { share, temperature, factor }) catch reason {
+  sweetened = aim.sweeten(given, Aim {
+    share,
+    temperature,
+    factor,
+    step: aim.finest_step,
+  }) catch reason {
     fail Failure { exit: :refused, message: report.refused_aim_text(reason) }
   }
 
