@@ -4,7 +4,7 @@ must only panic explicitly
 import cli
 import io
 import system
-import ./aim { Aim }
+import ./aim { Aim, Step }
 import ./curve
 import ./drop_table { DropTable }
 import ./fraction
@@ -22,9 +22,11 @@ data Options {
   salt_table: cli.File,            // the same for salt
   frozen: List<Share>,             // find the warmest temperature with at least this much frozen
   aim: (Share, Celsius, Factor)?,  // find the least sugar to add for at most this much frozen
+  scale: Step?,                    // the step that your scale reads in; rounds --aim's amount up
   temperatures: List<Celsius>,     // in °C, such as -5 -10 -18; optional with --frozen or --aim
 }
-  where temperatures.size > 0 or frozen.size > 0 or aim is not none,
+  where scale is none or aim is not none, "--scale can only be given with --aim",
+    temperatures.size > 0 or frozen.size > 0 or aim is not none,
     "too few arguments for TEMPERATURE...: expected at least 1"
 
 type Waters = List<Grams> where it.size > 0
@@ -35,6 +37,7 @@ Options is cli.Cli {
   salt as "--salt GRAMS",
   frozen as "--frozen PERCENT",
   aim as "--aim PERCENT TEMPERATURE FACTOR",
+  scale as "--scale GRAMS",
   temperatures as "TEMPERATURE"
 }
 
@@ -146,12 +149,15 @@ fn read_mix(options: Options, recipe: Recipe) -> Mix {
   }
 }
 
+// Without a scale, any number of milligrams can be added.
+fn Options.step(self) -> Step { @scale else aim.finest_step }
+
 // Returns the sugar that any aim adds, and the mix that the report is for.
 fn apply_aim(options: Options, take given: Mix) -> (Sugar?, Mix) {
   claim match options.aim {
     none => succeeds and result.0 is none and identical(result.1, old given)
     some((most, at, by_factor)) => {
-      asked = Aim { share: most, temperature: at, factor: by_factor, step: aim.finest_step }
+      asked = Aim { share: most, temperature: at, factor: by_factor, step: options.step() }
       if succeeds {
         result.0 is some(added) and aim.is_least(old given, asked, added, result.1)
       } else {
@@ -165,7 +171,7 @@ fn apply_aim(options: Options, take given: Mix) -> (Sugar?, Mix) {
     share,
     temperature,
     factor,
-    step: aim.finest_step,
+    step: options.step(),
   }) catch reason {
     fail Failure { exit: :refused, message: report.refused_aim_text(reason) }
   }

@@ -517,8 +517,8 @@ test "an aim doesn't rescue a mix that starts below the sugar's table" with scen
   })
 }
 
-test "an aim or a share that's cut short is named, whatever follows it" with scenarios {
-  short = each("--aim", "--aim 72", "--aim 72 -14", "--aim=72 -14", "--frozen")
+test "an aim, a share or a scale that's cut short is named, whatever follows it" with scenarios {
+  short = each("--aim", "--aim 72", "--aim 72 -14", "--aim=72 -14", "--frozen", "--scale")
   at = each(0..=4)
   var options: List<Text> = [
     "--water 600",
@@ -534,10 +534,103 @@ test "an aim or a share that's cut short is named, whatever follows it" with sce
   })
 }
 
-test "the help has --frozen and --aim" with scenarios {
+test "with a scale, the whole report is for the amount that can be weighed" with scenarios {
+  expected = """
+    Add 59.500 g of sugar with factor 1.9
+    Initial freezing point: -3.302 °C
+
+    Temperature (°C)  Ice (g)  Liquid (g)  Frozen (%)
+             -14.000  453.446     176.554       71.98
+              -7.320  315.021     314.979       50.00
+
+    """
+  with_example_tables(() => {
+    expect freeze("--water 630 --sugar 185 1 --salt 3 --aim 72 -14 1.9 --scale 0.5 --frozen 50")
+      == CommandResult { stdout: expected }
+  })
+}
+
+test "the amounts that are listed aren't rounded to the scale" with scenarios {
+  batch = "--water 63012.5 --sugar 18507 1 --salt 301.25"
+  expected = """
+    Add 5950.000 g of sugar with factor 1.9
+    Initial freezing point: -3.304 °C
+
+    Temperature (°C)    Ice (g)  Liquid (g)  Frozen (%)
+             -14.000  45348.303   17664.197       71.97
+              -6.000  25721.417   37291.083       40.82
+             -12.000  42671.909   20340.591       67.72
+
+    """
+  with_example_tables(() => {
+    expect freeze("--scale 50 {batch} --aim 72 -14 1.9 -6 -12")
+      == CommandResult { stdout: expected }
+  })
+}
+
+test "a refused row gives the limit for the mix with the rounded amount" with scenarios {
+  expected = """
+    Add 115.000 g of sugar with factor 1
+    Initial freezing point: -3.323 °C
+
+    Temperature (°C)  Ice (g)  Liquid (g)  Frozen (%)
+             -14.000  452.368     177.632       71.80
+              -6.000  255.000     375.000       40.48
+             -18.000        -           -           -  refused: below -16.800 °C the sugar is past its table's end, 200 g per 100 g of water
+
+    """
+  with_example_tables(() => {
+    expect freeze("--water 630 --sugar 185 1 --salt 3 --scale 5 --aim 72 -14 1 -6 -18")
+      == CommandResult {
+        ..stopped(1, "refused 1 temperature past the end of a table"),
+        stdout: expected,
+      }
+  })
+}
+
+test "a scale changes nothing if the amount is already a whole number of its steps" with scenarios {
+  (aimed, step, grams) = each(("72 -14 1.9", "0.001", "59.353"), ("85 -14 1", "5", "0.000"))
+  options = "--water 630 --sugar 185 1 --salt 3 --aim {aimed}"
+  with_example_tables(() => {
+    printed = freeze("{options} --scale {step}")
+    expect printed == freeze(options) and printed.stdout.starts_with("Add {grams} g ")
+  })
+}
+
+test "an aim is refused if no whole number of steps will do" with scenarios {
+  // 88.090 g would do. With 100 g the temperature is refused, and with 1000 g the mix is.
+  step = each("50", "1e3")
+  with_example_tables(() => {
+    expect freeze("--water 630 --sugar 185 1 --salt 3 --aim 72 -16.6 1.9 --scale {step} -5")
+      == stopped(1, "--aim is refused: the sugar table ends too soon, at 200 g per 100 g of water")
+    expect freeze("--water 9e15 --aim 50 -3.2 0.3 --scale 5e15")
+      == stopped(1, "--aim is refused: the amount to add is too large")
+  })
+}
+
+test "a scale needs an aim, even if nothing else is asked for" with scenarios {
+  asked = each("-14", "--frozen 50", "")
+  with_tables(() => {
+    expect freeze("--water 630 --sugar 185 1 --salt 3 --scale 0.5 {asked}")
+      == stopped(2, "--scale can only be given with --aim (see --help)")
+  })
+}
+
+test "a scale has one step, which is more than 0" with scenarios {
+  options = "--water 630 --sugar 185 1 --salt 3 --aim 72 -14 1.9"
+  with_tables(() => {
+    expect freeze("{options} --scale 0")
+      == stopped(2, "--scale: a step has to be more than 0 (see --help)")
+    expect freeze("{options} --scale 0.5 --scale 0.5")
+      == stopped(2, "--scale was given twice (see --help)")
+  })
+}
+
+test "the help has --frozen, --aim and --scale" with scenarios {
   with_tables(() => {
     help = run_command("--help").stdout
     expect help.contains("--frozen PERCENT ") and help.contains("--aim PERCENT TEMPERATURE FACTOR")
+    expect help.contains("--scale GRAMS ")
   })
 }
 
@@ -826,6 +919,14 @@ table BadOption    | option: Str     | value: Str {
   zero_aim_factor  | "--aim"         | "72 -14 0"
   no_aim_factor    | "--aim"         | "72 -14"
   second_aim       | "--aim"         | "72 -14 1 --aim 72 -14 1"
+  zero_scale       | "--scale"       | "0 --aim 72 -14 1"
+  negative_scale   | "--scale"       | "-0.5 --aim 72 -14 1"
+  too_fine_scale   | "--scale"       | "0.0005 --aim 72 -14 1"
+  too_large_scale  | "--scale"       | "9223372036854775.808 --aim 72 -14 1"
+  unreadable_scale | "--scale"       | "bench --aim 72 -14 1"
+  missing_scale    | "--scale"       | "--aim 72 -14 1"
+  second_scale     | "--scale"       | "0.5 --aim 72 -14 1 --scale 5"
+  aimless_scale    | "--scale"       | "0.5"
   more_sugar_table | "--sugar-table" | "sugar.csv"
   more_salt_table  | "--salt-table"  | "sugar.csv"
 }
