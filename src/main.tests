@@ -841,6 +841,43 @@ test "an aim's amount gives the same rows when it's listed, and a milligram less
   })
 }
 
+type StepMilligrams = Int where 1 <= it <= 500_000
+
+test "a scale gives the report that rounding by hand would, or else refuses the aim" (
+  batch: Batch,
+  share: Hundredths,
+  chill: Width,
+  tenths: FactorTenths,
+  step: StepMilligrams,
+) with scenarios {
+  (percent, temperature, factor) = (F64(share) / 100.0, F64(-chill) / 10.0, F64(tenths) / 10.0)
+  with_batch(batch, (model, options) => {
+    aimed = "{options} --frozen 40 -6 --aim {percent} {temperature} {factor}"
+    unrounded = freeze(aimed)
+    printed = freeze("--scale {as_grams(step)} {aimed}")
+    if unrounded.stdout == "" {
+      expect printed == unrounded
+      return
+    }
+
+    least = (number(unrounded.stdout.words().list()[1]) * 1000.0).round()
+    grams = ((least / F64(step)).ceil() * F64(step) / 1000.0).to_fixed(3)
+    alone = freeze("{options} --sugar {grams} {factor} {temperature}")
+    if alone.exit_code == 1 {
+      expect printed == stopped(
+        1,
+        "--aim is refused: the sugar table ends too soon, at {model.sugar.table_end()} g per 100 g of water",
+      )
+      return
+    }
+
+    listed = freeze("{options} --sugar {grams} {factor} {temperature} -6 --frozen 40")
+    advice = "Add {grams} g of sugar with factor {factor}\n"
+    expect printed == CommandResult { ..listed, stdout: advice + listed.stdout }
+    expect excess_ice(alone, batch.water, share) <= 0.0
+  })
+}
+
 type WaterMilligrams = Int where 0 <= it <= 400_000
 type SaltMilligrams = Int where 0 <= it <= 3000
 

@@ -41,6 +41,20 @@ awk 'NR == 5 && $4 != "72.00" { exit 1 }
   NR > 5 && $1 != "-" { if ($1 > last || $4 < (NR - 5) / 100) exit 1; last = $1; answered++ }
   END { if (answered < 7200) exit 1 }' out
 
+# The same on a scale, which rounds that amount up to 2 steps.
+code=0
+"$PROGRAM" $huge $tables --aim 72 -14 1.9 --scale 700000000000000.001 $shares > out 2> err \
+  || code=$?
+test "$code" = 1
+test "$(head -n 1 out)" = 'Add 1400000000000000.002 g of sugar with factor 1.9'
+
+code=0
+"$PROGRAM" $huge $tables --sugar 1400000000000000.002 1.9 -14 $shares > listed 2> listed_err \
+  || code=$?
+test "$code" = 1
+tail -n +2 out | cmp - listed
+cmp err listed_err
+
 # In scientific format it's the same table: it gives the same curve, and can't be the salt's too.
 awk -F, 'NR == 1 { print; next } { printf "%.8E,%.8E\n", $1, $2 }' sugar.csv > scientific.csv
 mix='--water 600 --sugar 150 1 --salt 3 -3 -5 -12'
