@@ -59,18 +59,26 @@ pub spec fn is_salt_past_end(mix: Mix, share: Share) -> Bool {
   not mix.salt.strength(unfrozen(mix, share)).is_at_most(end)
 }
 
-// Whether adding this gives the sweeter mix, which meets the aim, and no smaller amount will do.
+pub spec fn can_weigh(grams: Grams, step: Step) -> Bool { grams.units % step.units == 0 }
+
+// Whether this can be weighed, and adding it gives the sweeter mix, which meets the aim. A smaller
+// amount will do only if it can't be weighed, and is less than a step away.
 pub spec fn is_least(given: Mix, aim: Aim, added: Sugar, sweeter: Mix) -> Bool {
   added.factor == aim.factor
+    and can_weigh(added.grams, aim.step)
     and sweeter.is_sweetened(given, added)
     and meets(sweeter, aim)
     and every grams: Grams {
-      if grams < added.grams { not will_do(given, aim, grams) }
+      if grams < added.grams and will_do(given, aim, grams) {
+        not can_weigh(grams, aim.step) and added.grams - grams < aim.step
+      }
     }
 }
 
 pub spec fn is_out_of_reach(given: Mix, aim: Aim) -> Bool {
-  is_salt_past_end(given, aim.share) or every grams: Grams { not will_do(given, aim, grams) }
+  is_salt_past_end(given, aim.share) or every grams: Grams {
+    if can_weigh(grams, aim.step) { not will_do(given, aim, grams) }
+  }
 }
 
 fn ends_too_soon(solute: Solute) -> Refusal { :table_ends(solute.ingredient, solute.drops.end()) }
@@ -140,6 +148,15 @@ fn least_enough(sugar: Solute, factor: Factor, liquid: Fraction, needed: Fractio
 
 // Returns none if that's too large for an amount.
 fn round_up(grams: Grams, step: Step) -> Grams? {
+  claim if result is some(rounded) {
+    can_weigh(rounded, step) and grams <= rounded and rounded - grams < step
+  }
+
+  // It skips nothing that can be weighed.
+  claim every more: Grams {
+    if grams <= more and can_weigh(more, step) { result is some(rounded) and rounded <= more }
+  }
+
   Grams.units(try grams.units.ceil_div(step.units).checked_mul(step.units))
 }
 
@@ -147,6 +164,19 @@ fn round_up(grams: Grams, step: Step) -> Grams? {
 // freezing stops sooner. If it doesn't, more won't help, since the table then ends where the salt
 // is weaker.
 fn add_enough(mix: Mix, aim: Aim, added: Sugar) -> Mix {
+  proved require added.factor == aim.factor, suffices_for(mix, aim, added)
+  claim if succeeds {
+    result.is_sweetened(mix, added) and meets(result, aim)
+  } else {
+    every grams: Grams {
+      if grams >= added.grams { not will_do(mix, aim, grams) }
+    }
+  }
+
+  claim if fails reason {
+    reason == :table_ends(:sugar, mix.sugar.drops.last_row().concentration)
+  }
+
   sweeter = mix.with_sugar(added) else {
     proof more_starts_outside_too(mix, aim, added)
     fail ends_too_soon(mix.sugar)
@@ -205,5 +235,6 @@ pub fn sweeten(mix: Mix, aim: Aim) -> Sweetened {
   }
 
   added = Sugar { ..least, grams }
+  proof more_suffices_too(mix, aim, least, added)
   Sweetened { added, mix: add_enough(mix, aim, added) }
 }

@@ -149,15 +149,18 @@ fn read_mix(options: Options, recipe: Recipe) -> Mix {
   }
 }
 
-// Without a scale, any number of milligrams can be added.
-fn Options.step(self) -> Step { @scale else aim.finest_step }
-
 // Returns the sugar that any aim adds, and the mix that the report is for.
 fn apply_aim(options: Options, take given: Mix) -> (Sugar?, Mix) {
   claim match options.aim {
     none => succeeds and result.0 is none and identical(result.1, old given)
     some((most, at, by_factor)) => {
-      asked = Aim { share: most, temperature: at, factor: by_factor, step: options.step() }
+      asked = Aim {
+        share: most,
+        temperature: at,
+        factor: by_factor,
+        step: options.scale else 0.001,
+      }
+
       if succeeds {
         result.0 is some(added) and aim.is_least(old given, asked, added, result.1)
       } else {
@@ -167,12 +170,8 @@ fn apply_aim(options: Options, take given: Mix) -> (Sugar?, Mix) {
   }
 
   (share, temperature, factor) = options.aim else return (none, given)
-  sweetened = aim.sweeten(given, Aim {
-    share,
-    temperature,
-    factor,
-    step: options.step(),
-  }) catch reason {
+  step = options.scale else aim.finest_step
+  sweetened = aim.sweeten(given, Aim { share, temperature, factor, step }) catch reason {
     fail Failure { exit: :refused, message: report.refused_aim_text(reason) }
   }
 
@@ -232,6 +231,7 @@ fn run(options: Options, recipe: Recipe) {
     any read_mix(_, given) returned loaded {
       given == recipe and any apply_aim(asked, start) returned applied {
         asked.aim == options.aim
+          and asked.scale == options.scale
           and identical(start, loaded)
           and identical(applied, (advised, shown))
       }

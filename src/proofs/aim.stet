@@ -113,19 +113,18 @@ proof fn more_is_stronger(sugar: Solute, less: Sugar, more: Sugar, liquid: Ratio
   )
 }
 
-proof fn more_suffices_too(given: Mix, aim: Aim, less: Sugar, more: Sugar, sweeter: Mix) {
-  require less.factor == more.factor, less.grams <= more.grams
-  require sweeter.is_sweetened(given, less), meets(sweeter, aim)
+proof fn more_suffices_too(given: Mix, aim: Aim, less: Sugar, more: Sugar) {
+  require less.factor == more.factor, less.grams <= more.grams, suffices_for(given, aim, less)
   claim suffices_for(given, aim, more)
 
   stop = stop_for(given, aim.share)
   drops = given.sugar.drops
   weak = given.sugar.strength_with(less, stop)
   strong = given.sugar.strength_with(more, stop)
-  enough_meets_aim(given, aim, less, sweeter)
   if drops.spans(strong) {
-    prove stop_for(sweeter, aim.share) == stop
-    stop_is_covered(sweeter, aim.share)
+    stop_is_covered(given, aim.share)
+    more_is_stronger(given.sugar, Sugar { ..less, grams: 0 }, less, stop)
+    order_is_transitive(whole(drops.rows[0].concentration.units), given.sugar.strength(stop), weak)
     more_is_stronger(given.sugar, less, more, stop)
     order_is_transitive(weak, strong, whole(drops.last_row().concentration.units))
     drop_table.stronger_drops_more(drops, weak, strong)
@@ -142,7 +141,8 @@ proof fn no_less_will_do(given: Mix, aim: Aim, short: Grams) {
       if grams <= short and sweeter.is_sweetened(given, less) { not meets(sweeter, aim) }
     } by {
       if meets(sweeter, aim) {
-        more_suffices_too(given, aim, less, Sugar { ..less, grams: short }, sweeter)
+        enough_meets_aim(given, aim, less, sweeter)
+        more_suffices_too(given, aim, less, Sugar { ..less, grams: short })
       }
     }
   }
