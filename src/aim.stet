@@ -129,8 +129,10 @@ fn least_enough(sugar: Solute, factor: Factor, liquid: Fraction, needed: Fractio
   if not is_enough(sugar, Sugar { grams: most, factor }, liquid, needed) { return none }
 
   while least < most {
-    // `most` is enough, and a milligram less than `least` isn't.
+    // `most` is enough,
     invariant suffices(sugar, Sugar { grams: most, factor }, liquid.value(), needed.value())
+
+    // and a milligram less than `least` isn't.
     invariant least == 0
       or not suffices(sugar, Sugar { grams: least - 0.001, factor }, liquid.value(), needed.value())
     decreases most.units - least.units

@@ -92,7 +92,6 @@ proof fn enough_meets_aim(given: Mix, aim: Aim, added: Sugar, sweeter: Mix) {
   }
 
   prove stop_for(sweeter, aim.share) == stop
-  prove sweeter.salt.drop(stop) == given.salt.drop(stop)
   stop_is_covered(sweeter, aim.share)
   minus_moves_across(
     whole(-1000 * aim.temperature.units),
@@ -126,7 +125,6 @@ proof fn more_suffices_too(given: Mix, aim: Aim, less: Sugar, more: Sugar) {
     more_is_stronger(given.sugar, Sugar { ..less, grams: 0 }, less, stop)
     order_is_transitive(whole(drops.rows[0].concentration.units), given.sugar.strength(stop), weak)
     more_is_stronger(given.sugar, less, more, stop)
-    order_is_transitive(weak, strong, whole(drops.last_row().concentration.units))
     drop_table.stronger_drops_more(drops, weak, strong)
   }
 }
