@@ -39,7 +39,8 @@ Some slips can't be told from what was meant:
 - Any number that's left over is a temperature. So `--salt 4 6` is 4 g of salt, and asks for a row
   at 6 °C.
 - A forgotten factor isn't caught if a temperature above 0 follows the grams. `--sugar 185 4 -3` is
-  a sugar with a factor of 4, at -3 °C. The same goes for `--aim 72 -14 4`.
+  a sugar with a factor of 4, at -3 °C. The same goes for `--aim 72 -14 4`, and for a forgotten
+  step in `--scale 4`.
 
 ## Working back from a share
 To find the sugar that leaves 72% frozen in a cabinet at -14 °C, and where to draw that mix at 50%:
@@ -82,6 +83,27 @@ The aim has two limits:
 - It never takes sugar away. To cut one down, leave it out and aim with its factor.
 - It adds no water. A syrup's water is yours to list with `--water`.
 
+## Weighing the sugar
+To get the aim's amount for a scale that reads in half grams:
+
+    $ out/freezing-curve --water 630 --sugar 185 1 --salt 3 --aim 72 -14 1.9 --scale 0.5 \
+        --frozen 50 --sugar-table example/sugar.csv --salt-table example/salt.csv
+    Add 59.500 g of sugar with factor 1.9
+    Initial freezing point: -3.302 °C
+
+    Temperature (°C)  Ice (g)  Liquid (g)  Frozen (%)
+             -14.000  453.446     176.554       71.98
+              -7.320  315.021     314.979       50.00
+
+- **`--scale GRAMS`** is the step that your scale reads in, which is any amount above 0. It may be
+  given once, and only with `--aim`. Without it, the step is a milligram.
+- **The amount is rounded up** to a whole number of steps, even if the step below is nearer, since
+  that one would miss the aim. The whole report is for the mix with the rounded amount, and nothing
+  else is rounded to the scale.
+- **A coarse step can get an aim refused** that a finer one would meet. If the rounded amount takes
+  the mix past the sugar's table, at the start or at the aim's temperature, that table "ends too
+  soon". If it's more than `--sugar` accepts, it's "too large".
+
 ## How it works
 Each table is read along straight lines between its rows, and the two drops are added. The ice is
 found by bisection, in exact fractions, and is rounded only at the end, to the nearest milligram. An
@@ -115,18 +137,21 @@ For every mix, pair of accepted tables and temperature:
 - The search ends, and each round at least halves the range that holds the answer.
 - Neither the calculation nor the report can stop on an overflow or any other internal check.
 
-For every share and aim too:
+For every share, aim and scale too:
 - A `--frozen` row is the answer for its temperature, and has at least the share. Every warmer
   temperature is answered with less, and a larger share is never warmer.
 - A share is refused just when no answered temperature has that much, and with the reason that a
   refused temperature would have.
-- With an aim's amount, its temperature is answered with at most the share, and with no smaller
-  amount is it. The mix then has just the sugar that listing that amount would give it, and the same
-  water, salt and tables. That the printed rows are then the same is only tested.
-- An aim is refused just when the salt would be past its table's end, or no amount will do. The
-  refusal names the salt in just the first case, and gives the last concentration of a table that it
-  names. The choice between the sugar's table and "too large" is only tested.
-- Neither option reads a table past its end, or can stop on an internal check.
+- An aim's amount is a whole number of steps, and with it the temperature is answered with at most
+  the share. No smaller number of steps will do, and it's less than a step above the least number of
+  milligrams that will.
+- The mix then has just the sugar that listing that amount would give it, and the same water, salt
+  and tables. That the printed rows are then the same is only tested.
+- An aim is refused just when the salt would be past its table's end, or no whole number of steps
+  will do. The refusal names the salt in just the first case, and gives the last concentration of a
+  table that it names. The choice between the sugar's table and "too large" is only tested, as is
+  that `--scale` keeps that choice for an aim that's refused without it.
+- None of these options reads a table past its end, or can stop on an internal check.
 
 The report gets one such answer for the aim, each temperature and each share, in that order. A run
 that has read its options only counts as a success if it has printed that report and refused no row.
@@ -137,8 +162,9 @@ numbers and names that go into the text. Putting each in its place there is only
 Stet's libraries, such as its big integers, on trust.
 
 ## What's checked on every run
-That no amount or table entry is negative, that each factor is more than 0, that there's some water
-and a temperature, and that each number is small enough and has few enough decimal places.
+That no amount or table entry is negative, that each factor and step is more than 0, that there's
+some water and a temperature, that `--scale` comes with an aim, and that each number is small enough
+and has few enough decimal places.
 
 ## What's only tested
 - **Reading the options.** Generated command lines check that splitting and reordering them never
@@ -150,8 +176,8 @@ and a temperature, and that each number is small enough and has few enough decim
 - **The printed text.** Each number and each refusal is compared with a separate model, on generated
   mixes and tables. That the other rows are still printed beside a refusal is tested there too.
 - **Working back, as it's printed.** On generated mixes, a `--frozen` row is compared with a run at
-  its temperature, and an aim's report with a run that lists its amount.
+  its temperature, and an aim's report, with or without a scale, with a run that lists its amount.
 - **The messages** for a bad option or table, and for a refused aim.
 - **The exit codes,** including 3 for a closed pipe and a full disk.
 - **Size.** Scripts run a table of 100,000 rows at 10,000 temperatures, and with an aim and all
-  9,999 shares. They also run a mix given in 20,000 amounts.
+  9,999 shares, with and without a scale. They also run a mix given in 20,000 amounts.
