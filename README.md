@@ -110,6 +110,8 @@ found by bisection, in exact fractions, and is rounded only at the end, to the n
 aim's amount is found by bisection too. A `--frozen` temperature is read straight from the tables.
 
 ## What's proved
+Here "just when" means "always when, and only when".
+
 Once the options have been read, the recipe has exactly the total of their water, the total of their
 salt, and each of their sugars. It's refused just when there's no water or a total is too large.
 No sugar has a factor of 0, and each that weighs anything adds to the mix's sugar.
@@ -123,18 +125,18 @@ For every mix, pair of accepted tables and temperature:
 - An ingredient that the mix has none of never lowers its freezing point.
 - Colder never means less ice, and there's none at or above the initial freezing point.
 - Ice and liquid add up to exactly the starting water.
-- The ice is within half a milligram of where freezing really stops. A milligram counts as ice just
-  when, halfway through freezing it, the tables cover the liquid and put its freezing point above
-  the temperature.
+- The ice is within half a milligram of where your tables say that freezing stops. A milligram
+  counts as ice just when, halfway through freezing it, the tables cover the liquid and put its
+  freezing point above the temperature.
 - The percentage is the nearest hundredth, and a half rounds up.
 - No table is read past either end. A mix is refused just when it starts outside one, and a
   temperature just when the mix would still be freezing at the end of one.
 - A mix's refusal names a table that it's outside, that table's first and last concentrations,
-  and its own, rounded down.
+  and the mix's own concentration, rounded down.
 - A temperature's refusal names the table that ends first, or the sugar's if both end together,
   and that table's last concentration. The coldest temperature that it gives is answered, and none
   that's colder is.
-- The search ends, and each round at least halves the range that holds the answer.
+- The search for the ice ends, and each round at least halves the range that holds the answer.
 - Neither the calculation nor the report can stop on an overflow or any other internal check.
 
 For every share, aim and scale too:
@@ -147,19 +149,25 @@ For every share, aim and scale too:
   milligrams that will.
 - The mix then has just the sugar that listing that amount would give it, and the same water, salt
   and tables. That the printed rows are then the same is only tested.
-- An aim is refused just when the salt would be past its table's end, or no whole number of steps
-  will do. The refusal names the salt in just the first case, and gives the last concentration of a
-  table that it names. The choice between the sugar's table and "too large" is only tested, as is
-  that `--scale` keeps that choice for an aim that's refused without it.
+- An aim is refused just when the salt would be past its table's end with exactly the share frozen,
+  even if the mix is already soft enough, or when no whole number of steps that `--sugar` accepts
+  will do.
+- An aim's refusal names the salt's table in just the first of those cases, and gives the last
+  concentration of any table that it names. Otherwise it names the sugar's table or says "too
+  large". Choosing between those two, with or without `--scale`, is only tested.
 - None of these options reads a table past its end, or can stop on an internal check.
 
-The report gets one such answer for the aim, each temperature and each share, in that order. A run
-that has read its options only counts as a success if it has printed that report and refused no row.
-Giving it the right exit code is only tested.
+The report has a row with one such answer for the aim, for each temperature and for each share, in
+that order. Once its options have been read, a run succeeds only if it has printed that report and
+refused no row.
+
+The rules above say when the calculation refuses. That the command passes each refusal on unchanged,
+adds none of its own and gives the right exit code is only tested.
 
 **The proofs start** from the options and the tables' rows as they were read, and **stop** at the
-numbers and names that go into the text. Putting each in its place there is only tested. They take
-Stet's libraries, such as its big integers, on trust.
+numbers and names that go into the text. So it isn't proved that every row of your files is read, or
+that each number is printed in its right place. The proofs take Stet's libraries, such as its big
+integers, on trust.
 
 ## What's checked on every run
 That no amount or table entry is negative, that each factor and step is more than 0, that there's
