@@ -77,3 +77,53 @@ These are refused, though a user might expect an answer:
   twice. Also tables through a link or a pipe, a full disk and a closed output.
 - A table of 2 million rows with an aim, a scale, 9,999 shares and 9,999 temperatures took 2 s.
   Tables with 100,000 columns or a number of a million digits took well under a second.
+
+## 2027-01-06, second review, at 843fb4a
+I looked where the review above didn't, and found no new bug that changes a curve, an amount or an
+exit code. I found two misleading messages. MIX and the tables are as above.
+
+Both bugs above are still open. The first also happens if the row's only fault can't be seen: with a
+no-break space in place of the `*` in `50,3.2*,"`, it exits 0 with 344.717 g.
+
+### Bugs, both minor
+**1. A repeated column is blamed on a good row.** Run `MIX -5` with a sugar table whose header is
+`drop, concentration, drop`, with those spaces, and whose first row is `1,0,0`.
+- *Right:* name line 1, where the fault is, as is done for `concentration, drop, drop`.
+- *Seen:* "drop: appears twice, on line 2". The exit code, 2, is right.
+
+**2. An amount that's too large is said to have too many decimal places.** Run `--water 1e30 -5`.
+- *Right:* say that it's too large, as is done for a total and for a number in a table.
+- *Seen:* "--water has to be a number with at most 3 decimal places", which it is. The exit code, 2,
+  is right.
+
+### For the owner to decide
+These follow the rules as written, but could spoil a batch. Each exits 0 with no warning:
+- **An aim with its minus sign left off says to add nothing.** `MIX --aim 72 14 1.9` advises 0 g,
+  where -14 °C needs 59.353 g. No mix has ice at 0 °C or above, so such an aim is always a slip.
+- **A factor or a share may be out by 100 times.** With the factor written as in tables that give
+  ordinary sugar 100, `MIX --aim 72 -14 190` advises 0.594 g. With the share as a fraction,
+  `MIX --aim 0.72 -14 1.9` advises 487.033 g.
+- **A decimal comma can spill into a notes column.** Under `concentration,drop,note`, the row
+  `50,3,2` is a drop of 3 with the note "2". `MIX -5` then gives 350.323 g for 346.786 g.
+- **Headings that look the same may not count as a repeat.** If one `drop` has a capital, or a
+  no-break space after it, that column is ignored and the other is used.
+
+These are refused, though a user might expect an answer:
+- A table headed `Concentration,Drop`. The message does give the header that's wanted.
+- A blank row that's saved as `"",""` above the header. Below the header it's ignored.
+- `--sugar=20 1.9` and `--aim=72 -14 1.9`, as needing a value, though `--water=630` is accepted.
+
+### What else I tried
+All of this was on the program that `stet release` builds.
+- 8,000 generated mixes and tables at the ends of the allowed ranges: a few milligrams, and numbers
+  around 2^32 and up to 2^63 - 1 units. Most numbers, in options too, had exponents or extra zeros.
+  Rows, `--frozen` rows, aims' amounts and exit codes agreed with my own exact model. The 2,368
+  refused aims each kept their message with `--scale`, and the 805 that only the scale refused chose
+  rightly between "too large" and the sugar's table.
+- All 15,606 ways to fill up to three notes columns of two good rows with ditto marks, blanks and a
+  number, in every order of columns. Each was refused, or gave the right curve.
+- About 120 tables made by hand: byte-order marks above blank rows, notes in Asian and Cyrillic
+  encodings, a table inside a note, exponents past 2^64, and a million blank rows.
+- Odd file names, `..` after a link, a slow pipe, one pipe for both tables, a table replaced during
+  a run, the report piped back in, a slow reader of a non-blocking pipe, and a closed standard error.
+- About 45 odd command lines, and very long ones. 150,000 temperatures took 3.4 s.
