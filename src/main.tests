@@ -179,6 +179,31 @@ test "a table whose ditto marks would hide some rows is refused" with scenarios 
   })
 }
 
+fn open_quote_refusal(file: Str, line: Int) -> CommandResult {
+  stopped(2, "{file}: a quote, such as a ditto mark, opens on line {line} and isn't closed there")
+}
+
+test "ditto marks beside a faulty row are refused too" with scenarios {
+  (dittoed, line) = each(
+    ("concentration,source,drop\n0,Lab,0\n25,Lab,1.5\n40,\",\n50,\",3.2\n75,Book,5.1\n", 4),
+    ("concentration,drop,source\n0,0,Lab\n25,1.5,\"\n50,3.2*,\"\n75,5.1,Book\n", 3),
+  )
+  with_example_tables(() => {
+    write_file("sugar.csv", dittoed)
+    expect freeze("--water 630 --sugar 185 1 --salt 3 -5") == open_quote_refusal("sugar.csv", line)
+  })
+}
+
+test "a real note of two lines is refused, since it can't be told from ditto marks" with scenarios {
+  with_example_tables(() => {
+    write_file(
+      "salt.csv",
+      "concentration,drop,note\n0,0,\n2,1.2,\"our lab,\nin June\"\n5,2.9,\n10,6,\n",
+    )
+    expect freeze("--water 630 --sugar 185 1 --salt 3 -5") == open_quote_refusal("salt.csv", 3)
+  })
+}
+
 test "output that can't be written ends with 3, even if a temperature was refused" with scenarios {
   asked = each("-5", "-5 -40", "--help")
   with_tables(() => {
