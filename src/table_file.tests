@@ -184,16 +184,18 @@ test "a cell that's only part of a number is refused" {
   expect_refused(each("", " ", `""`), "is empty, but {too_fine}")
 }
 
+type Quoting = sound | left_open | stray
+
 // What may be in another column. A spreadsheet writes the first five, and people type the rest.
-table Note    | cell: Str                  | is_valid_csv: Bool {
-  empty       | ""                         | true
-  number      | "2019"                     | true
-  with_commas | `"runs 1, 2, 3"`           | true
-  with_quote  | `"a 5"" pot"`              | true
-  two_lines   | "\"our lab,\nJune, 2019\"" | true
-  ditto       | `"`                        | false
-  unclosed    | `"our lab`                 | false
-  inches      | `a pot of 5"`              | false
+table Note    | cell: Str                  | quoting: Quoting {
+  empty       | ""                         | :sound
+  number      | "2019"                     | :sound
+  with_commas | `"runs 1, 2, 3"`           | :sound
+  with_quote  | `"a 5"" pot"`              | :sound
+  two_lines   | "\"our lab,\nJune, 2019\"" | :left_open
+  ditto       | `"`                        | :left_open
+  unclosed    | `"our lab`                 | :left_open
+  inches      | `a pot of 5"`              | :stray
 }
 
 // How many other columns there are before the concentration, after it, and after the drop.
@@ -217,12 +219,71 @@ test "whatever its other columns hold, a table gives all of its rows or is refus
             + columns.line("0", "0", first)
             + columns.line("10", "1", second)
             + columns.line("20", "2", third)
-          if [heading, first, second, third].all(note => note.is_valid_csv)
+          if [heading, first, second, third].all(note => note.quoting is :sound)
               or complaint(text) == "accepted" {
             expect (text, parse(text).rows) == (text, rows)
           }
         }
       }
+    }
+  }
+}
+
+// What may be wrong with a row, apart from its note.
+type Slip = no_slip | no_concentration | no_drop | only_note | footnote | cell_short | cell_over
+
+fn Columns.slipped_line(self, row: Row, slip: Slip, note: Note) -> Text {
+  (concentration, drop) = (short(row.concentration), short(row.drop))
+  match slip {
+    :no_slip => @line(concentration, drop, note)
+    :no_concentration => @line("", drop, note)
+    :no_drop => @line(concentration, "", note)
+    :only_note => @line("", "", if note is :empty { :number } else { note })
+    :footnote => @line(concentration, "{drop}*", note)
+    :cell_short => @line(concentration, "gone", note).replace(",gone", "")
+    :cell_over => @line(concentration, "{drop},5", note)
+  }
+}
+
+const with_one_note = [
+  Columns { before: 1, between: 0, after: 0 },
+  Columns { before: 0, between: 1, after: 0 },
+  Columns { before: 0, between: 0, after: 1 },
+]
+
+test "a table is accepted just when each of its lines is a good row by itself" {
+  columns = each(with_one_note)
+  rows = [0, 1, 2, 3].map(n => Row { concentration: Millionths(10 * n), drop: Millionths(n) })
+  slips = [Slip.no_slip, each(Slip.all), each(Slip.all), :no_slip]
+  for upper in Note.all {
+    for lower in Note.all {
+      notes = [Note.empty, upper, lower, :empty]
+      var text = columns.line("concentration", "drop", :empty)
+      for i, row in rows { text.add(columns.slipped_line(row, slips[i], notes[i])) }
+      if slips.all(slip => slip is :no_slip) and notes.all(note => note.quoting is :sound) {
+        expect (text, parse(text).rows) == (text, rows)
+      } else {
+        expect (text, complaint(text)) != (text, "accepted")
+      }
+    }
+  }
+}
+
+test "a quote that's left open is named by its own line, whatever is below it" {
+  columns = each(with_one_note)
+  at = each(0..3)  // 0 is the header.
+  ending = each(Ending.all).chars
+  cells = [("concentration", "drop"), ("0", "0"), ("10", "1")]
+  for open in Note.all.filter(note => note.quoting is :left_open) {
+    for below in Note.all {
+      var text = ""
+      for i, (concentration, drop) in cells {
+        note = if i < at { Note.with_quote } else if i == at { open } else { below }
+        text.add(",,\n" + columns.line(concentration, drop, note))
+      }
+
+      expect complaint(text.replace("\n", ending))
+        == "a quote, such as a ditto mark, opens on line {2 * at + 2} and isn't closed there"
     }
   }
 }
