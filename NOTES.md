@@ -20,7 +20,7 @@
 7. Every amount that I give is counted, or the run is refused.
 8. The order of my options, and how I split my water or salt among them, never change the curve,
    except that `--frozen` rows keep the order in which I gave them.
-9. Every row of my tables is used, or the table is refused.
+9. Every line below my table's header that isn't blank is used as one row, or the table is refused.
 10. A sugar that I list is never counted with a factor of 0, and no curve comes from one table used
     for both sugar and salt.
 11. An ingredient that the mix has none of never lowers its freezing point.
@@ -60,8 +60,8 @@
 - A table is refused if it has a row at concentration 0 whose drop isn't 0, and the message names
   the file and gives that drop. One that starts above concentration 0 may start with any drop.
 - A table whose drop falls as the concentration rises is refused.
-- A table's other columns and blank lines are ignored, and a line of commas is blank. It's refused
-  if it has two columns named `concentration`, or two named `drop`.
+- A table's other columns and blank lines are ignored, and a line of empty cells, such as `,,` or
+  `"",""`, is blank. It's refused if it has two columns named `concentration`, or two named `drop`.
 - A table's row is refused if it has only a note, or more or fewer cells than the header.
 - Any number may have an exponent, as in 6e-05 or 2.50E+01. In an option it has up to three digits,
   and in a table any number of them.
@@ -69,8 +69,6 @@
   line, however many decimal places it has.
 - A table's lines may end in LF, CR LF, CR CR LF or CR. Its other columns may be in UTF-8 or in an
   older encoding such as Windows-1252, but a file in UTF-16 is refused.
-- A quoted note may run over several lines. But if two of them look like rows, with a cell for each
-  column and two numbers, the table is refused, since that's what ditto marks (`"`) do to CSV.
 - A refusal names the table that ends first, or the sugar's if both end together. If a mix starts
   outside both, it names the sugar's too.
 - A refused aim has its own order. It names the salt's table if the share is past that one's end,

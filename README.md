@@ -30,6 +30,9 @@ Build it with `stet release -o out/freezing-curve`. Then:
   can't fall. These numbers and the factors have up to 6 decimal places, and may be in scientific
   format. The tables in example/ are made up to show the format, so don't use them for a real
   recipe.
+- **A row is one line.** A table is refused if a quoted cell doesn't close on the line where it
+  opens, even in the header or a note, and the message gives that line. So a note can't have a line
+  break in it, and a ditto mark has to be written as a spreadsheet saves it, `""""`.
 - **Begin a table with the row `0,0`** if a mix may have none of that ingredient. No row is assumed,
   so a mix with no salt is outside a salt table that starts above 0, and is refused.
 - **The exit code** is 0 if everything was answered, 1 if the mix, a temperature, a share or the aim
@@ -178,9 +181,9 @@ and has few enough decimal places.
 - **Reading the options.** Generated command lines check that splitting and reordering them never
   changes the answer, and that a bad option is refused wherever it stands.
 - **Reading the tables,** and using each file for its own ingredient. Generated tables, in many
-  layouts, have to be read back exactly, however their numbers are written, and a stray quote in a
-  note must never hide a row. That the CSV reader never stops on an internal check is only tested
-  too.
+  layouts, have to be read back exactly, however their numbers are written. With ditto marks, stray
+  quotes and faulty rows, each line has to be used as one row, or the table refused. That the CSV
+  reader never stops on an internal check is only tested too.
 - **The printed text.** Each number and each refusal is compared with a separate model, on generated
   mixes and tables. That the other rows are still printed beside a refusal is tested there too.
 - **Working back, as it's printed.** On generated mixes, a `--frozen` row is compared with a run at

@@ -163,6 +163,10 @@ test "a table in UTF-16 is refused for its encoding" with scenarios {
   })
 }
 
+fn open_quote_refusal(file: Str, line: Int) -> CommandResult {
+  stopped(2, "{file}: a quote, such as a ditto mark, opens on line {line} and isn't closed there")
+}
+
 test "a table whose ditto marks would hide some rows is refused" with scenarios {
   dittoed = """
     concentration,drop,source
@@ -174,13 +178,8 @@ test "a table whose ditto marks would hide some rows is refused" with scenarios 
     """
   with_tables(() => {
     write_file("sugar.csv", dittoed)
-    expect freeze("--water 600 --sugar 150 1 -3.2")
-      == stopped(2, "sugar.csv: a quote, such as a ditto mark, joins the rows on lines 3 to 4")
+    expect freeze("--water 600 --sugar 150 1 -3.2") == open_quote_refusal("sugar.csv", 3)
   })
-}
-
-fn open_quote_refusal(file: Str, line: Int) -> CommandResult {
-  stopped(2, "{file}: a quote, such as a ditto mark, opens on line {line} and isn't closed there")
 }
 
 test "ditto marks beside a faulty row are refused too" with scenarios {
@@ -201,6 +200,32 @@ test "a real note of two lines is refused, since it can't be told from ditto mar
       "concentration,drop,note\n0,0,\n2,1.2,\"our lab,\nin June\"\n5,2.9,\n10,6,\n",
     )
     expect freeze("--water 630 --sugar 185 1 --salt 3 -5") == open_quote_refusal("salt.csv", 3)
+  })
+}
+
+test "quoted cells that close on their own line are read" with scenarios {
+  sugar = [
+    `concentration,source,drop`,
+    `0,"J. Dairy Sci., 1927, 10, 300",0`,
+    `25,"""",1.5`,
+    `50,"""",3.2`,
+    `75,"a 5"" pot",5.1`,
+  ]
+  expected = """
+    Add 0.000 g of sugar with factor 1.9
+    Initial freezing point: -2.082 °C
+
+    Temperature (°C)  Ice (g)  Liquid (g)  Frozen (%)
+              -0.001    0.000     630.000        0.00
+               4.000    0.000     630.000        0.00
+               0.000    0.000     630.000        0.00
+              -5.000  346.786     283.214       55.05
+
+    """
+  with_example_tables(() => {
+    write_file("sugar.csv", sugar.join("\n"))
+    expect freeze("--water 630 --sugar 185 1 --salt 3 --aim 72 -0.001 1.9 4 0 -5")
+      == CommandResult { stdout: expected }
   })
 }
 

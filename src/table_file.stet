@@ -73,31 +73,24 @@ fn decode_lines(text: Str) -> List<Line> {
   csv.decode_with<Line>(text, options, records: csv.RecordOptions { trim_cells: true })
 }
 
-// Whether a line would pass for a row by itself, if its quotes were ordinary text.
-fn looks_like_row(line: Str, width: Int) -> Bool {
-  cells = line.split(',').list()
-  cells.size >= width and cells.count(cell => cell.trim().to_float() is not none) >= 2
+// Any other misplaced quote is left for decode_lines to refuse.
+fn leaves_quote_open(line: Str) -> Bool {
+  _ = csv.rows(line, ',') catch e { return e.kind is :unclosed_quote }
+  false
 }
 
-// Two ditto marks are valid CSV for one cell that holds all the text between them. So a quoted cell
-// may run over several lines, but not from one row into another.
-fn check_rows_are_apart(text: Str) {
-  var reader = csv.reader(text, ','), rows_allowed = 0  // The header has no row in it.
-  while reader.next() catch _ { panic("the text has already been read as CSV") } {
-    written = reader.row.map(cell => if cell.has('\n') { "\"{cell}\"" } else { cell }).join(",")
-    lines = written.lines()
-    rows = lines.count(line => looks_like_row(line, reader.row.size))
-    if lines.size > 1 and rows > rows_allowed {
-      span = "{reader.line} to {reader.line + lines.size - 1}"
-      fail BadTable { reason: "a quote, such as a ditto mark, joins the rows on lines {span}" }
-    }
-
-    rows_allowed = 1
+// Two ditto marks are valid CSV for one cell that holds all the lines between them, and can't be
+// told from a long note. So no cell may run past the end of its line.
+fn check_rows_are_lines(text: Str) {
+  at = text.lines().find_where(leaves_quote_open) else return
+  fail BadTable {
+    reason: "a quote, such as a ditto mark, opens on line {at + 1} and isn't closed there",
   }
 }
 
 pub fn parse(file: Str) -> DropTable {
   text = tidy(file)
+  check_rows_are_lines(text)
   lines = decode_lines(text) catch e {
     line = match e {
       csv.ParseError(error) => error.line
@@ -109,7 +102,6 @@ pub fn parse(file: Str) -> DropTable {
     fail BadTable { reason: "{e}{hint}" }
   }
 
-  check_rows_are_apart(text)
   rows = lines.map(line => Row { concentration: value(line.concentration), drop: value(line.drop) })
 
   DropTable(rows) catch flaw { fail BadTable { reason: describe(flaw) } }

@@ -269,6 +269,10 @@ test "a table is accepted just when each of its lines is a good row by itself" {
   }
 }
 
+fn left_open_on(line: Int) -> Text {
+  "a quote, such as a ditto mark, opens on line {line} and isn't closed there"
+}
+
 test "a quote that's left open is named by its own line, whatever is below it" {
   columns = each(with_one_note)
   at = each(0..3)  // 0 is the header.
@@ -282,23 +286,27 @@ test "a quote that's left open is named by its own line, whatever is below it" {
         text.add(",,\n" + columns.line(concentration, drop, note))
       }
 
-      expect complaint(text.replace("\n", ending))
-        == "a quote, such as a ditto mark, opens on line {2 * at + 2} and isn't closed there"
+      expect complaint(text.replace("\n", ending)) == left_open_on(2 * at + 2)
     }
   }
 }
 
-test "a note of several lines may have numbers in it, if no line could be a row" {
+test "a note of several lines is refused, even if no line could be a row" {
   note = each("runs:\n0.59, 0.61", "runs:\n0.59\n0.61", "see\nSmith, Jones, 2019, table 4")
-  expect parse("concentration,drop,note\n0,0,\n10,0.6,\"{note}\n\"\n").rows.size == 2
+  expect complaint("concentration,drop,note\n0,0,\n10,0.6,\"{note}\n\"\n") == left_open_on(3)
 }
 
-test "rows that a quote joins are named by their lines" {
-  joined = "a quote, such as a ditto mark, joins the rows on lines"
-  start = "\nsource,concentration,drop,note\n,0,0,\"on two\nlines\"\n"
-  row = each(`,10,1,"`, `"Smith, J", 10, 1,"`, `,"10","1","`)
+test "a quote that's left open is found beside cells that are closed" {
+  start = "\nsource,concentration,drop,note\n,0,0,\"on one line\"\n"
+  row = each(`,10,1,"`, `"Smith, J", 10, 1,"`, `,"10","1","`, `,10,1,"""`)
   text = "{start}{row}\n\n,20,2,\"\n".replace("\n", each(Ending.all).chars)
-  expect complaint(text) == "{joined} 5 to 7"
+  expect complaint(text) == left_open_on(4)
+}
+
+test "a quote that's left open is found at either end of the file" {
+  expect complaint("{each("", "\u{feff}")}\"our\nlab\",concentration,drop\n,0,0\n,10,1\n")
+    == left_open_on(1)
+  expect complaint("concentration,drop,note\n0,0,\n10,1,\"") == left_open_on(3)
 }
 
 test "a table that can't be used is refused with the reason" {
