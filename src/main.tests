@@ -546,6 +546,19 @@ test "an aim may add nothing" with scenarios {
   })
 }
 
+fn warm_aim_refusal() -> CommandResult {
+  stopped(2, "--aim: its temperature has to be below 0. Was the minus sign left out? (see --help)")
+}
+
+test "an aim at 0 °C or above is a bad option, whatever the mix" with scenarios {
+  aimed = each("72 14", "96 0", "72 -0", "72 0.001", "72 +1.4e1", "72 9223372036854775.807")
+  mix = each("--sugar 185 1 --salt 3", "", "--sugar 9000 1")
+  with_example_tables(() => {
+    expect freeze("--water 630 {mix} --aim {aimed} 1.9") == warm_aim_refusal()
+    expect freeze("--water 630 {mix} --aim {aimed} 1.9 --scale 5 -5") == warm_aim_refusal()
+  })
+}
+
 test "a refused aim prints only the reason" with scenarios {
   with_example_tables(() => {
     expect freeze("--water 630 --sugar 185 1 --salt 3 --aim 72 -16.7 1.9 -5")
