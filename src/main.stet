@@ -169,6 +169,9 @@ fn apply_aim(options: Options, take given: Mix) -> (Sugar?, Mix) {
     }
   }
 
+  // No amount is ever advised for a temperature at which no mix has ice.
+  claim if succeeds and result.0 is not none { options.aim is some((_, at, _)) and at < 0 }
+
   (share, temperature, factor) = options.aim else return (none, given)
   step = options.scale else aim.finest_step
   sweetened = aim.sweeten(given, Aim { share, temperature, factor, step }) catch reason {
