@@ -35,6 +35,7 @@
     share frozen, or no whole number of steps that `--sugar` accepts will do.
 16. `--scale` moves the aim's amount by less than a step, and rounds nothing else. An aim that's
     refused without it is refused with it, with the same message.
+17. I'm never advised an amount for an aim at 0 °C or above.
 
 ## Other rules that a user would notice
 - A factor of 0 is a bad option, even for 0 g, and the message asks whether it was left out. An

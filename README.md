@@ -75,6 +75,9 @@ Without `--aim`, the rows are for the mix as it is:
 - **`--aim PERCENT TEMPERATURE FACTOR`** may be given once. It finds the least dry sugar with that
   factor to add, so that the temperature is answered with at most that share. The whole report is
   then for the mix with that sugar in it.
+- **The aim's temperature has to be below 0,** since no mix has ice at 0 °C or above. Any other is a
+  bad option, and the message asks whether its minus sign was left out. Your other temperatures may
+  be 0 or above.
 - **The aim is refused,** with no report, if the salt would be past its table's end with exactly
   PERCENT frozen, even if the mix is already soft enough. It's also refused if no amount will do,
   because the sugar's table ends too soon or the amount is too large for `--sugar`. The mix as you
@@ -147,6 +150,7 @@ For every share, aim and scale too:
   temperature is answered with less, and a larger share is never warmer.
 - A share is refused just when no answered temperature has that much, and with the reason that a
   refused temperature would have.
+- No amount is advised for an aim at 0 °C or above.
 - An aim's amount is a whole number of steps, and with it the temperature is answered with at most
   the share. No smaller number of steps will do, and it's less than a step above the least number of
   milligrams that will.
@@ -174,8 +178,8 @@ integers, on trust.
 
 ## What's checked on every run
 That no amount or table entry is negative, that each factor and step is more than 0, that there's
-some water and a temperature, that `--scale` comes with an aim, and that each number is small enough
-and has few enough decimal places.
+some water and a temperature, that an aim's temperature is below 0, that `--scale` comes with an
+aim, and that each number is small enough and has few enough decimal places.
 
 ## What's only tested
 - **Reading the options.** Generated command lines check that splitting and reordering them never

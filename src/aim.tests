@@ -3,7 +3,7 @@ import ./samples { mix_of, recipe_of, salt_table, sugar_table, table_of }
 fn amount(
   sample: Mix,
   share: Share,
-  temperature: Celsius,
+  temperature: BelowZero,
   factor: Factor = 1,
   step: Step = 0.001,
 ) -> Grams {
@@ -16,14 +16,14 @@ test "the sugar makes up the drop that the salt leaves, by its factor" {
 }
 
 test "nothing is added to a mix that's soft enough" {
-  expect amount(mix_of(600, 150, 3), 75, each(20, 0, -3, -8.2)) == 0
+  expect amount(mix_of(600, 150, 3), 75, each(-0.001, -3, -8.2)) == 0
 
   // The sugar's table ends before 95% is frozen, but freezing stops sooner.
   expect amount(mix_of(600, 150, 0), 95, -16) == 0
 }
 
-test "plain water needs sugar only below zero" {
-  expect amount(mix_of(600, 0, 0), 50, 0) == 0
+test "plain water needs sugar even just below zero" {
+  expect amount(mix_of(600, 0, 0), 50, -0.001) == 0.05
   expect amount(mix_of(600, 0, 0), 50, -3) == 150
 }
 
@@ -35,7 +35,7 @@ test "a flat stretch of a table gives the least sugar" {
 test "the salt may be exactly at its table's end, but not past it, at any temperature" {
   // Without the added sugar, -13 °C is refused.
   expect amount(mix_of(600, 50, 15), 75, -13) == 100
-  expect amount(mix_of(600, 50, 15), 75.01, each(5, -13, -40)) fails :table_ends(:salt, _)
+  expect amount(mix_of(600, 50, 15), 75.01, each(-0.001, -13, -40)) fails :table_ends(:salt, _)
 }
 
 test "the sugar may be exactly at its table's end, but not past it" {
@@ -68,8 +68,7 @@ test "a table that's too short is named, even if the amount would be too large a
   expect amount(mix_of(9e15, 0, 0), 50, -16.001, factor: 0.1) fails :table_ends(:sugar, _)
 }
 
-test "the furthest temperatures don't overflow" {
-  expect amount(mix_of(600, 50, 3), 50, Celsius.units(Int.max_value())) == 0
+test "the furthest temperature doesn't overflow" {
   expect amount(mix_of(600, 50, 3), 50, Celsius.units(Int.min_value())) fails :table_ends(:sugar, _)
 }
 
@@ -154,7 +153,7 @@ test "the amount is the first that's found by trying every milligram, or every s
   step: Step = Grams.units(each(1, milligrams))
   is_salt_past_end = 20 * salt > recipe.water.units * (20 - twentieths)
   for halves in 0..=25 {
-    temperature = Celsius.units(-500 * halves)
+    temperature = Celsius.units(min(-500 * halves, -1))
     if is_salt_past_end {
       expect amount(given, share, temperature, factor, step) fails :table_ends(:salt, _)
     } else if first_that_will_do(recipe, given, Aim { share, temperature, factor, step })

@@ -4,7 +4,7 @@ must only panic explicitly
 import cli
 import io
 import system
-import ./aim { Aim, Step }
+import ./aim { Aim, BelowZero, Step }
 import ./curve
 import ./drop_table { DropTable }
 import ./fraction
@@ -15,15 +15,15 @@ import ./table_file
 
 // Prints how much of an ice cream mix's water is frozen at each temperature.
 data Options {
-  water: Waters,                   // water in the mix; amounts add up
-  sugar: List<(Grams, Factor)>,    // one sugar, and its factor to ordinary sugar; sugars add up
-  salt: List<Grams>,               // salt in the mix, if any; amounts add up
-  sugar_table: cli.File,           // CSV of concentration (g per 100 g of water) and drop (°C)
-  salt_table: cli.File,            // the same for salt
-  frozen: List<Share>,             // find the warmest temperature with at least this much frozen
-  aim: (Share, Celsius, Factor)?,  // find the least sugar to add for at most this much frozen
-  scale: Step?,                    // the step that your scale reads in; rounds --aim's amount up
-  temperatures: List<Celsius>,     // in °C, such as -5 -10 -18; optional with --frozen or --aim
+  water: Waters,                     // water in the mix; amounts add up
+  sugar: List<(Grams, Factor)>,      // one sugar, and its factor to ordinary sugar; sugars add up
+  salt: List<Grams>,                 // salt in the mix, if any; amounts add up
+  sugar_table: cli.File,             // CSV of concentration (g per 100 g of water) and drop (°C)
+  salt_table: cli.File,              // the same for salt
+  frozen: List<Share>,               // find the warmest temperature with at least this much frozen
+  aim: (Share, BelowZero, Factor)?,  // find the least sugar to add for at most this much frozen
+  scale: Step?,                      // the step that your scale reads in; rounds --aim's amount up
+  temperatures: List<Celsius>,       // in °C, such as -5 -10 -18; optional with --frozen or --aim
 }
   where scale is none or aim is not none, "--scale can only be given with --aim",
     temperatures.size > 0 or frozen.size > 0 or aim is not none,

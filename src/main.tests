@@ -541,7 +541,7 @@ test "an aim may add nothing" with scenarios {
   with_example_tables(() => {
     expect freeze("--water 600 --sugar 150 1 --aim 75 -7.2 1.9 --frozen 50 --frozen 0.01")
       == CommandResult { stdout: expected }
-    expect freeze("--water 600 --aim 75 4 100").stdout.lines()[0]
+    expect freeze("--water 600 --sugar 150 1 --aim 75 -1 100").stdout.lines()[0]
       == "Add 0.000 g of sugar with factor 100"
   })
 }
@@ -1016,6 +1016,7 @@ table BadOption    | option: Str     | value: Str {
   aim_at_all       | "--aim"         | "100 -14 1"
   too_fine_aim     | "--aim"         | "72.001 -14 1"
   too_fine_chill   | "--aim"         | "72 -14.0001 1"
+  warm_aim         | "--aim"         | "72 14 1"
   zero_aim_factor  | "--aim"         | "72 -14 0"
   no_aim_factor    | "--aim"         | "72 -14"
   second_aim       | "--aim"         | "72 -14 1 --aim 72 -14 1"
