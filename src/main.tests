@@ -660,14 +660,19 @@ test "a scale changes nothing if the amount is already a whole number of its ste
   })
 }
 
-test "an aim is refused if no whole number of steps will do" with scenarios {
-  // 88.090 g would do. With 100 g the temperature is refused, and with 1000 g the mix is.
+fn scale_refusal(reason: Str, grams: Str) -> CommandResult {
+  stopped(1, "--aim is refused: {reason}. Without --scale, the amount would be {grams} g")
+}
+
+test "an aim is refused if no whole number of steps will do, and gives the amount that would"
+    with scenarios {
+  // With 100 g the temperature is refused, and with 1000 g the mix is.
   step = each("50", "1e3")
   with_example_tables(() => {
     expect freeze("--water 630 --sugar 185 1 --salt 3 --aim 72 -16.6 1.9 --scale {step} -5")
-      == stopped(1, "--aim is refused: the sugar table ends too soon, at 200 g per 100 g of water")
+      == scale_refusal("the sugar table ends too soon, at 200 g per 100 g of water", "88.090")
     expect freeze("--water 9e15 --aim 50 -3.2 0.3 --scale 5e15")
-      == stopped(1, "--aim is refused: the amount to add is too large")
+      == scale_refusal("the amount to add is too large", "7500000000000000.000")
   })
 }
 
