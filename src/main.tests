@@ -928,13 +928,14 @@ test "a scale gives the report that rounding by hand would, or else refuses the 
       return
     }
 
-    least = (number(unrounded.stdout.words().list()[1]) * 1000.0).round()
+    advised = unrounded.stdout.words().list()[1]
+    least = (number(advised) * 1000.0).round()
     grams = ((least / F64(step)).ceil() * F64(step) / 1000.0).to_fixed(3)
     alone = freeze("{options} --sugar {grams} {factor} {temperature}")
     if alone.exit_code == 1 {
-      expect printed == stopped(
-        1,
-        "--aim is refused: the sugar table ends too soon, at {model.sugar.table_end()} g per 100 g of water",
+      expect printed == scale_refusal(
+        "the sugar table ends too soon, at {model.sugar.table_end()} g per 100 g of water",
+        advised,
       )
       return
     }
