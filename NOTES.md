@@ -1,11 +1,7 @@
 # Notes
 
 ## Open questions about the spec
-- The `--scale` ticket doesn't say which way to round. It's always up, since any less sugar would
-  leave more than the share frozen, or the aim's temperature unanswered (rule 14).
-- Nor does it say what happens if the rounded amount takes the mix past the sugar's table, at the
-  start or at the aim's temperature, or is more than `--sugar` accepts. No whole number of steps
-  will do then, so the aim is refused (rules 14 and 15), though it's answered without `--scale`.
+None.
 
 ## Rules that must always hold
 1. Colder never means less ice.
@@ -33,9 +29,12 @@
 15. No option extends my tables. A `--frozen` share is refused just when no answered temperature has
     that much. An aim is refused just when the salt would be past its table's end with exactly its
     share frozen, or no whole number of steps that `--sugar` accepts will do.
-16. `--scale` moves the aim's amount by less than a step, and rounds nothing else. An aim that's
-    refused without it is refused with it, with the same message.
+16. `--scale` always rounds the aim's amount up, by less than a step, and rounds nothing else. The
+    aim is refused if that takes the mix past the sugar's table, at the start or at the aim's
+    temperature, or is more than `--sugar` accepts. An aim that's refused without `--scale` is
+    refused with it, with the same message.
 17. I'm never advised an amount for an aim at 0 °C or above.
+18. An amount in a refused aim's message is the one that I'm advised when I leave out `--scale`.
 
 ## Other rules that a user would notice
 - A factor of 0 is a bad option, even for 0 g, and the message asks whether it was left out. An

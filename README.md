@@ -108,7 +108,8 @@ To get the aim's amount for a scale that reads in half grams:
   else is rounded to the scale.
 - **A coarse step can get an aim refused** that a finer one would meet. If the rounded amount takes
   the mix past the sugar's table, at the start or at the aim's temperature, that table "ends too
-  soon". If it's more than `--sugar` accepts, it's "too large".
+  soon". If it's more than `--sugar` accepts, it's "too large". The message then goes on to give the
+  unrounded amount, as in "Without --scale, the amount would be 88.090 g".
 
 ## How it works
 Each table is read along straight lines between its rows, and the two drops are added. The ice is
@@ -162,6 +163,7 @@ For every share, aim and scale too:
 - An aim's refusal names the salt's table in just the first of those cases, and gives the last
   concentration of any table that it names. Otherwise it names the sugar's table or says "too
   large". Choosing between those two, with or without `--scale`, is only tested.
+- An aim's refusal has an amount just when one is advised without `--scale`, and it's that one.
 - None of these options reads a table past its end, or can stop on an internal check.
 
 The report has a row with one such answer for the aim, for each temperature and for each share, in

@@ -85,6 +85,15 @@ pub spec fn is_out_of_reach(given: Mix, aim: Aim) -> Bool {
   }
 }
 
+// Whether this is the amount that's advised without a scale, or none if the aim is refused then.
+pub spec fn is_unrounded(given: Mix, aim: Aim, amount: Grams?) -> Bool {
+  unscaled = Aim { ..aim, step: 0.001 }
+  grams = amount else return is_out_of_reach(given, unscaled)
+  not is_salt_past_end(given, aim.share) and any sweeter: Mix {
+    is_least(given, unscaled, Sugar { grams, factor: aim.factor }, sweeter)
+  }
+}
+
 fn ends_too_soon(solute: Solute) -> Refusal { :table_ends(solute.ingredient, solute.drops.end()) }
 
 fn salt_reaches(mix: Mix, share: Share) -> Bool {
@@ -243,4 +252,12 @@ pub fn sweeten(mix: Mix, aim: Aim) -> Sweetened {
   added = Sugar { ..least, grams }
   proof more_suffices_too(mix, aim, least, added)
   Sweetened { added, mix: add_enough(mix, aim, added) }
+}
+
+// Returns none if the aim is refused even without a scale.
+pub fn unrounded_amount(mix: Mix, aim: Aim) -> Grams? {
+  claim is_unrounded(mix, aim, result)
+
+  sweetened = sweeten(mix, Aim { ..aim, step: finest_step }) catch _ { return none }
+  sweetened.added.grams
 }

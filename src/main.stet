@@ -172,10 +172,21 @@ fn apply_aim(options: Options, take given: Mix) -> (Sugar?, Mix) {
   // No amount is ever advised for a temperature at which no mix has ice.
   claim if succeeds and result.0 is not none { options.aim is some((_, at, _)) and at < 0 }
 
+  // A refusal gives an amount just when one is advised without --scale, and gives that one.
+  claim before report.refused_aim_text(_, amount) {
+    options.aim is some((most, at, by_factor))
+      and aim.is_unrounded(
+        old given,
+        Aim { share: most, temperature: at, factor: by_factor, step: 0.001 },
+        amount,
+      )
+  }
+
   (share, temperature, factor) = options.aim else return (none, given)
-  step = options.scale else aim.finest_step
-  sweetened = aim.sweeten(given, Aim { share, temperature, factor, step }) catch reason {
-    fail Failure { exit: :refused, message: report.refused_aim_text(reason) }
+  wanted = Aim { share, temperature, factor, step: options.scale else aim.finest_step }
+  sweetened = aim.sweeten(given, wanted) catch reason {
+    unrounded = aim.unrounded_amount(given, wanted)
+    fail Failure { exit: :refused, message: report.refused_aim_text(reason, unrounded) }
   }
 
   (sweetened.added, sweetened.mix)

@@ -676,6 +676,20 @@ test "an aim is refused if no whole number of steps will do, and gives the amoun
   })
 }
 
+test "an aim that's refused either way says nothing of its scale" with scenarios {
+  options = each(
+    "--water 630 --sugar 185 1 --salt 3 --aim 72 -16.7 1.9",
+    "--water 630 --sugar 185 1 --salt 3 --aim 96 -5 1",
+    "--water 9e15 --aim 50 -3 0.000001",
+  )
+  step = each("0.001", "50", "5e15")
+  with_example_tables(() => {
+    printed = freeze("{options} --scale {step}")
+    expect printed == freeze(options) and printed.exit_code == 1
+    expect not printed.stderr.contains("--scale")
+  })
+}
+
 test "a scale needs an aim, even if nothing else is asked for" with scenarios {
   asked = each("-14", "--frozen 50", "")
   with_tables(() => {

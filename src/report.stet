@@ -61,14 +61,17 @@ fn refusal(end: TableEnd) -> Text {
     + "{short(end.concentration)} g per 100 g of water"
 }
 
-pub fn refused_aim_text(reason: aim.Refusal) -> Text {
-  match reason {
+pub fn refused_aim_text(reason: aim.Refusal, unrounded: Grams?) -> Text {
+  refused = match reason {
     :table_ends(ingredient, concentration) => {
       "--aim is refused: the {ingredient.name} table ends too soon, "
         + "at {short(concentration)} g per 100 g of water"
     }
     :too_large => "--aim is refused: the amount to add is too large"
   }
+
+  grams = unrounded else return refused
+  "{refused}. Without --scale, the amount would be {grams} g"
 }
 
 pub fn outside_text(outside: StartsOutside) -> Text {
