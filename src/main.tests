@@ -597,6 +597,14 @@ test "an aim, a share or a scale that's cut short is named, whatever follows it"
   })
 }
 
+const sugar_needs = "--sugar needs two values after it: GRAMS FACTOR"
+
+test "a forgotten factor isn't blamed on the next option" with scenarios {
+  with_example_tables(() => {
+    expect freeze("--sugar 185 --water 630 -5") == stopped(2, "{sugar_needs} (see --help)")
+  })
+}
+
 test "with a scale, the whole report is for the amount that can be weighed" with scenarios {
   expected = """
     Add 59.500 g of sugar with factor 1.9
