@@ -598,10 +598,34 @@ test "an aim, a share or a scale that's cut short is named, whatever follows it"
 }
 
 const sugar_needs = "--sugar needs two values after it: GRAMS FACTOR"
+const aim_needs = "--aim needs three values after it: PERCENT TEMPERATURE FACTOR"
 
 test "a forgotten factor isn't blamed on the next option" with scenarios {
   with_example_tables(() => {
     expect freeze("--sugar 185 --water 630 -5") == stopped(2, "{sugar_needs} (see --help)")
+  })
+}
+
+test "whichever option stands in place of one of several values, the one that's cut short is named"
+    with scenarios {
+  (short, needs) = each(
+    ("--sugar", sugar_needs),
+    ("--sugar 185", sugar_needs),
+    ("--aim", aim_needs),
+    ("--aim 72", aim_needs),
+    ("--aim 72 -14", aim_needs),
+  )
+  needed = ["--water 630", "--sugar-table sugar.csv", "--salt-table=salt.csv"]
+  optional = [
+    "--sugar 20 1.9", "--salt 3", "--frozen 50", "--aim 72 -14 1", "--scale 5", "--help", "-h",
+  ]
+  with_tables(() => {
+    for next in needed[..] + optional {
+      others = needed.filter(option => option != next).join(" ")
+      refusal = stopped(2, "{needs} (see --help)")
+      expect run_command("{short} {next} {others} -5") == refusal
+      expect run_command("-5 {others} {short} {next}") == refusal
+    }
   })
 }
 
