@@ -39,6 +39,8 @@ None.
 ## Other rules that a user would notice
 - A factor of 0 is a bad option, even for 0 g, and the message asks whether it was left out. An
   amount of 0 g is fine.
+- If another option stands in place of a value of `--sugar` or `--aim`, the message names the first
+  that's cut short, and the values that it needs.
 - Temperatures have no option of their own. Any number that's left over is one.
 - Temperatures are printed in the order given, repeats included. One that's refused keeps its row,
   and the others are still answered.

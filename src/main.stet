@@ -12,6 +12,7 @@ import ./frozen
 import ./mix { Celsius, Factor, Grams, Mix, Recipe, Share, Sugar }
 import ./report { Sample }
 import ./table_file
+import ./usage
 
 // Prints how much of an ice cream mix's water is frozen at each temperature.
 data Options {
@@ -59,23 +60,12 @@ fn write_output(text: Str) {
   }
 }
 
-// cli takes any three arguments as the aim's, and would then say that an option among them is
-// missing.
-fn is_aim_cut_short(arguments: [Text]) -> Bool {
-  for at, argument in arguments {
-    (name, joined_value) = argument.cut('=')
-    values = arguments[at + 1..].first_items(if joined_value is none { 3 } else { 2 })
-    if name == "--aim" and values.any(value => value.starts_with("--")) { return true }
-  }
-
-  false
-}
-
 // The help is written here because cli's own printing ends with 101 if it's lost.
 fn explain_usage(stop: cli.Error) -> u8 {
   if stop.reason is not :help {
-    if not is_aim_cut_short(Env.args().map(argument => "{argument}")) { return cli.report(stop) }
-    return cli.report(bad_option("--aim needs three values after it: PERCENT TEMPERATURE FACTOR"))
+    arguments = Env.args().map(argument => "{argument}")
+    message = usage.cut_short_message(arguments) else return cli.report(stop)
+    return cli.report(bad_option(message))
   }
 
   write_output(stop.help.map(line => "{line}\n").join("")) catch failure { return failure.report() }
