@@ -309,6 +309,17 @@ test "each amount is checked, and so is each total" with scenarios {
   })
 }
 
+fn too_large_refusal(name: Str) -> CommandResult {
+  stopped(2, "{name}: the number is too large (see --help)")
+}
+
+test "an amount that's too large isn't said to have too many decimal places" with scenarios {
+  grams = each("1e30", "9223372036854775.808", "1e1000")
+  with_example_tables(() => {
+    expect freeze("--water {grams} -5") == too_large_refusal("--water")
+  })
+}
+
 test "a table can't be given twice, even as the same file" with scenarios {
   option = each("--sugar-table", "--salt-table")
   file = each("sugar.csv", "salt.csv")
