@@ -2,6 +2,7 @@
 import random
 import server/scenarios { CommandResult, run_command, start_command, write_file }
 import ./model { Dissolved, Model }
+import ./spelling { Spelling, Zeros }
 
 fn with_tables(scene: fn()) {
   scenarios.run(
@@ -1103,5 +1104,45 @@ test "a bad option is refused wherever it stands" (bad: BadOption, more: List<Ad
     printed = freeze_shuffled(options, seed)
     expect printed.exit_code == 2 and printed.stdout == ""
     expect printed.stderr.words().list()[1].trim_suffix(":") == bad.option
+  })
+}
+
+// Each place on a command line where a number goes, which is marked by #.
+table Slot     | words: Str                 | name: Str     | places: Int {
+  water        | "--water #"                | "--water"     | 3
+  joined_water | "--water=#"                | "--water"     | 3
+  salt         | "--salt #"                 | "--salt"      | 3
+  sugar        | "--sugar # 1"              | "--sugar"     | 3
+  factor       | "--sugar 1 #"              | "--sugar"     | 6
+  frozen       | "--frozen #"               | "--frozen"    | 2
+  aim_share    | "--aim # -14 1"            | "--aim"       | 2
+  aim_chill    | "--aim 72 -# 1"            | "--aim"       | 3
+  aim_factor   | "--aim 72 -14 #"           | "--aim"       | 6
+  scale        | "--aim 72 -14 1 --scale #" | "--scale"     | 3
+  warmth       | "#"                        | "TEMPERATURE" | 3
+  chill        | "-#"                       | "TEMPERATURE" | 3
+}
+
+fn Slot.freeze_with(self, number: Str, seed: u64) -> CommandResult {
+  filled = @words.replace("#", number).replace("-+", "-")
+  freeze_shuffled(["--water 600", "--sugar 150 1", filled], seed)
+}
+
+test "a number is refused for its size or its decimal places, whichever is at fault" (
+  slot: Slot,
+  units: Size,
+  zeros: Zeros,
+  style: Spelling,
+  seed: u64,
+) with scenarios {
+  // One more than the largest still fits if it's negative.
+  huge = style.write("{i128(Int.max_value()) + 2 + i128(units)}", slot.places - zeros)
+  fine = style.write("{units}1", slot.places + 1 + zeros)
+  with_tables(() => {
+    expect slot.freeze_with(huge, seed) == too_large_refusal(slot.name)
+    expect slot.freeze_with(fine, seed) == stopped(
+      2,
+      "{slot.name} has to be a number with at most {slot.places} decimal places (see --help)",
+    )
   })
 }
