@@ -45,6 +45,11 @@ None.
 - Temperatures are printed in the order given, repeats included. One that's refused keeps its row,
   and the others are still answered.
 - A number with too many decimal places is refused, never rounded.
+- A number on the command line that's refused only for its size is "too large", and the message
+  names its option, or TEMPERATURE. That includes a temperature too far below 0. A percentage is
+  given its range instead, unless it's too large to hold.
+- A huge number with the wrong sign is refused for its sign, and one that also has too many decimal
+  places for those. But an aim's temperature of 0 or above is always asked about its minus sign.
 - The initial freezing point, and the coldest temperature in a refusal, are rounded toward warmer.
   So the first never has ice, and the second can always be asked for.
 - The concentration of a mix that starts outside a table is rounded down. If that makes it the

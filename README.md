@@ -185,7 +185,8 @@ aim, and that each number is small enough and has few enough decimal places.
 
 ## What's only tested
 - **Reading the options.** Generated command lines check that splitting and reordering them never
-  changes the answer, and that a bad option is refused wherever it stands.
+  changes the answer, and that a bad option is refused wherever it stands. A number that's too large
+  or has too many decimal places has to be refused as that, in any option and however it's written.
 - **Reading the tables,** and using each file for its own ingredient. Generated tables, in many
   layouts, have to be read back exactly, however their numbers are written. With ditto marks, stray
   quotes and faulty rows, each line has to be used as one row, or the table refused. That the CSV
@@ -194,6 +195,7 @@ aim, and that each number is small enough and has few enough decimal places.
   mixes and tables. That the other rows are still printed beside a refusal is tested there too.
 - **Working back, as it's printed.** On generated mixes, a `--frozen` row is compared with a run at
   its temperature, and an aim's report, with or without a scale, with a run that lists its amount.
+  The amount in a refused aim's message is compared with a run that leaves out `--scale`.
 - **The messages** for a bad option or table, and for a refused aim.
 - **The exit codes,** including 3 for a closed pipe and a full disk.
 - **Size.** Scripts run a table of 100,000 rows at 10,000 temperatures, and with an aim and all

@@ -64,7 +64,7 @@ fn write_output(text: Str) {
 fn explain_usage(stop: cli.Error) -> u8 {
   if stop.reason is not :help {
     arguments = Env.args().map(argument => "{argument}")
-    message = usage.cut_short_message(arguments) else return cli.report(stop)
+    message = usage.better_message(stop, arguments) else return cli.report(stop)
     return cli.report(bad_option(message))
   }
 

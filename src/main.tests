@@ -321,6 +321,25 @@ test "an amount that's too large isn't said to have too many decimal places" wit
   })
 }
 
+test "a number that just fits isn't too large, and nor is a word" with scenarios {
+  with_tables(() => {
+    expect freeze("--water 9 --sugar 0 9223372036854.775807 -9223372036854775.808").exit_code == 0
+    expect freeze("--water 9 --sugar 0 9223372036854.775808 -5") == too_large_refusal("--sugar")
+    expect freeze("--water 9 -- -9223372036854775.809") == too_large_refusal("TEMPERATURE")
+    expect freeze("--water 9 --frozen 1e16")
+      == stopped(2, "--frozen: a percentage has to be more than 0 and less than 100 (see --help)")
+    expect freeze("--water 1e30g -5")
+      == stopped(2, "--water has to be a number with at most 3 decimal places (see --help)")
+  })
+}
+
+test "a huge number with the wrong sign is refused for its sign" with scenarios {
+  with_tables(() => {
+    expect freeze("--water -1e30 -5") == stopped(2, "--water: can't be negative (see --help)")
+    expect freeze("--water 9 --aim 72 1e30 1") == warm_aim_refusal()
+  })
+}
+
 test "a table can't be given twice, even as the same file" with scenarios {
   option = each("--sugar-table", "--salt-table")
   file = each("sugar.csv", "salt.csv")
@@ -563,7 +582,8 @@ fn warm_aim_refusal() -> CommandResult {
 }
 
 test "an aim at 0 °C or above is a bad option, whatever the mix" with scenarios {
-  aimed = each("72 14", "96 0", "72 -0", "72 0.001", "72 +1.4e1", "72 9223372036854775.807")
+  aimed =
+    each("72 14", "96 0", "72 -0", "72 0.001", "72 14.0001", "72 +1.4e1", "72 9223372036854775.807")
   mix = each("--sugar 185 1 --salt 3", "", "--sugar 9000 1")
   with_example_tables(() => {
     expect freeze("--water 630 {mix} --aim {aimed} 1.9") == warm_aim_refusal()

@@ -7,7 +7,8 @@ import ./fraction { Fraction, Ratio, whole }
 
 part table_end, proofs/mix
 
-pub type Grams = Decimal(3) where it >= 0, "can't be negative"
+pub type ThreePlaces = Decimal(3)
+pub type Grams = ThreePlaces where it >= 0, "can't be negative"
 pub type Celsius = Decimal(3)
 pub type Percent = Decimal(2)
 
