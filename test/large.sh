@@ -55,6 +55,14 @@ test "$code" = 1
 tail -n +2 out | cmp - listed
 cmp err listed_err
 
+# A step that's too coarse gets it refused, with the amount that's advised without a scale.
+amount=$("$PROGRAM" $huge $tables --aim 72 -14 190 | awk 'NR == 1 { print $2 }')
+code=0
+"$PROGRAM" $huge $tables --aim 72 -14 190 --scale 9e15 > out 2> err || code=$?
+test "$code" = 1
+test ! -s out
+grep -qF "Without --scale, the amount would be $amount g" err
+
 # In scientific format it's the same table: it gives the same curve, and can't be the salt's too.
 awk -F, 'NR == 1 { print; next } { printf "%.8E,%.8E\n", $1, $2 }' sugar.csv > scientific.csv
 mix='--water 600 --sugar 150 1 --salt 3 -3 -5 -12'
