@@ -780,6 +780,116 @@ test "the help has --frozen, --aim and --scale" with scenarios {
   })
 }
 
+test "plain water has no ice at 0 °C, and is all ice just below it" with scenarios {
+  expected = """
+    Initial freezing point: 0.000 °C
+
+    Temperature (°C)  Ice (g)  Liquid (g)  Frozen (%)
+               0.000    0.000     500.000        0.00
+              -0.001  500.000       0.000      100.00
+             -40.000  500.000       0.000      100.00
+              -0.001  500.000       0.000      100.00
+
+    """
+  with_example_tables(() => {
+    expect freeze("--water 500 0 -0.001 -40 --frozen 99.99") == CommandResult { stdout: expected }
+  })
+}
+
+test "a flat stretch gives the least ice, and all of it freezes just below" with scenarios {
+  expected = """
+    Initial freezing point: -0.500 °C
+
+    Temperature (°C)  Ice (g)  Liquid (g)  Frozen (%)
+              -1.000  100.000     100.000       50.00
+              -1.001  180.005      19.995       90.00
+              -1.000  100.000     100.000       50.00
+              -1.001  180.005      19.995       90.00
+
+    """
+  with_example_tables(() => {
+    write_file("sugar.csv", "concentration,drop\n0,0\n10,1\n50,1\n100,5\n")
+    expect freeze("--water 200 --sugar 10 1 -1 -1.001 -1 --frozen 70")
+      == CommandResult { stdout: expected }
+  })
+}
+
+test "a mix with no salt is outside a salt table that starts above 0" with scenarios {
+  with_example_tables(() => {
+    write_file("salt.csv", "concentration,drop\n0.5,0.3\n2,1.2\n5,2.9\n10,6\n")
+    expect freeze("--water 630 --sugar 185 1 -5") == stopped(
+      1,
+      "the mix starts outside the salt table: it has 0 g of salt per 100 g of water, and the table covers 0.5 to 10",
+    )
+  })
+}
+
+test "every refused row names the sugar if both tables end together" with scenarios {
+  expected = """
+    Initial freezing point: -2.250 °C
+
+    Temperature (°C)  Ice (g)  Liquid (g)  Frozen (%)
+             -21.600  525.000      75.000       87.50
+             -21.601        -           -           -  refused: below -21.600 °C the sugar is past its table's end, 200 g per 100 g of water
+                   -        -           -       87.51  refused: below -21.600 °C the sugar is past its table's end, 200 g per 100 g of water
+
+    """
+  with_example_tables(() => {
+    expect freeze("--water 600 --sugar 150 1 --salt 7.5 -21.6 -21.601 --frozen 87.51")
+      == CommandResult {
+        ..stopped(1, "refused 1 temperature and 1 --frozen share past the end of a table"),
+        stdout: expected,
+      }
+  })
+}
+
+test "a half rounds up for two sugars too, one of them with a factor of six places" with scenarios {
+  // 1 g of 800 is exactly 0.125%.
+  expected = """
+    Initial freezing point: -2.516 °C
+
+    Temperature (°C)  Ice (g)  Liquid (g)  Frozen (%)
+              -2.520    1.000     799.000        0.13
+
+    """
+  with_example_tables(() => {
+    expect freeze("--water 800 --sugar 200 1 --sugar 100 1.195998 -2.52")
+      == CommandResult { stdout: expected }
+  })
+}
+
+test "a table may have blank rows, spaces, notes and CR endings all at once" with scenarios {
+  sugar = ",,\rdrop, source, concentration\r0,Lab,0\r\r1.5,Lab,25\r,,\r3.2,,50\r5.1,Book,75"
+  expected = """
+    Initial freezing point: -2.082 °C
+
+    Temperature (°C)  Ice (g)  Liquid (g)  Frozen (%)
+              -5.000  346.786     283.214       55.05
+
+    """
+  with_example_tables(() => {
+    write_file("sugar.csv", sugar)
+    expect freeze("--water 630 --sugar 185 1 --salt 3 -5") == CommandResult { stdout: expected }
+  })
+}
+
+test "a table that ends too soon is named, even if the scale makes the amount too large"
+    with scenarios {
+  with_example_tables(() => {
+    expect freeze("--water 9e15 --salt 4.5e13 --aim 50 -16.2 1.3 --scale 5e15")
+      == stopped(1, "--aim is refused: the sugar table ends too soon, at 200 g per 100 g of water")
+  })
+}
+
+test "a long exponent is blamed on decimal places, as is a number that's both huge and too fine"
+    with scenarios {
+  grams = each("1e0001", "99999999999999999999.0001")
+  with_tables(() => {
+    expect freeze("--water {grams} -5")
+      == stopped(2, "--water has to be a number with at most 3 decimal places (see --help)")
+  })
+}
+
 type Water = Int where 1 <= it <= 1000
 type Small = Int where 0 <= it <= 30
 type FactorTenths = Int where 1 <= it <= 30

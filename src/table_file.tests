@@ -53,6 +53,7 @@ test "other columns may share a name, but the table's own two may not" {
 
   // The CSV reader has its own words for names that only differ in their spaces.
   expect complaint("concentration,drop, drop\n0,0,0\n10,0.6,7\n").contains("drop: appears twice")
+  expect complaint("drop, concentration, drop\n1,0,0\n") == " drop: appears twice, on line 2"
   expect complaint("concentration, drop, drop\n0,0,0\n10,0.6,7\n")
     .starts_with("two columns have the same name")
 }
