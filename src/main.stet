@@ -72,21 +72,6 @@ fn explain_usage(stop: cli.Error) -> u8 {
   0
 }
 
-// All that a table needs is ASCII, so its notes may be in any encoding that extends ASCII. A zero
-// byte shows that the file is something else, such as UTF-16 or a workbook.
-fn read_as_text(path: Path) -> Text {
-  contents = io.read(path)
-  if contents.has(0) and contents.utf8() is none { fail io.error(path, :not_utf8) }
-  contents.utf8_lossy()
-}
-
-fn read_table(path: Path, name: Str) -> DropTable {
-  text = read_as_text(path) catch e { fail Failure { exit: :bad_input, message: "{e.unquoted()}" } }
-  table_file.parse(text) catch e {
-    fail Failure { exit: :bad_input, message: "{name}: {e.reason}" }
-  }
-}
-
 fn bad_option(message: LogLine) -> cli.Error { cli.invalid("freezing-curve", message) }
 
 spec fn milligrams(amounts: [Grams]) -> Int { amounts.sum(amount => amount.units) }
@@ -123,8 +108,8 @@ fn read_mix(options: Options, recipe: Recipe) -> Mix {
       and result.salt.nanograms.value() == fraction.whole(recipe.salt.units * 1_000_000)
   }
 
-  sugar_table = read_table(options.sugar_table.path(), options.sugar_table.text())
-  salt_table = read_table(options.salt_table.path(), options.salt_table.text())
+  sugar_table = table_file.read(options.sugar_table.path(), options.sugar_table.text())
+  salt_table = table_file.read(options.salt_table.path(), options.salt_table.text())
   Mix(recipe, sugar_table, salt_table) catch e {
     fail match e {
       mix.SameTables(_) => Failure {
@@ -278,6 +263,12 @@ fn main() -> u8 {
   }
 
   recipe = options.recipe() catch e { return cli.report(e) }
-  run(options, recipe) catch failure { return failure.report() }
+  run(options, recipe) catch e {
+    return match e {
+      table_file.BadTable(bad) => Failure { exit: :bad_input, message: bad.reason }.report()
+      Failure(failure) => failure.report()
+    }
+  }
+
   0
 }

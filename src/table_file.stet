@@ -1,6 +1,7 @@
-// Reads a drop table from CSV with the columns `concentration` and `drop`.
+// Reads a drop table from a CSV file with the columns `concentration` and `drop`.
 import csv
 import decimal { Unbounded }
+import io
 import ./drop_table { DropTable, Flaw, Millionths, Row, SixPlaces, short }
 
 // What a cell holds. The CSV reader's own decimals won't do, since they can't have a positive
@@ -88,7 +89,7 @@ fn check_rows_are_lines(text: Str) {
   }
 }
 
-pub fn parse(file: Str) -> DropTable {
+fn parse(file: Str) -> DropTable {
   text = tidy(file)
   check_rows_are_lines(text)
   lines = decode_lines(text) catch e {
@@ -117,4 +118,18 @@ fn describe(flaw: Flaw) -> Text {
     :drop_falls(before, after) => "the drop falls from {short(before.drop)} to "
       + "{short(after.drop)} at concentration {short(after.concentration)}"
   }
+}
+
+// All that a table needs is ASCII, so its notes may be in any encoding that extends ASCII. A zero
+// byte shows that the file is something else, such as UTF-16 or a workbook.
+fn read_as_text(path: Path) -> Text {
+  contents = io.read(path)
+  if contents.has(0) and contents.utf8() is none { fail io.error(path, :not_utf8) }
+  contents.utf8_lossy()
+}
+
+// A refusal begins with the file's name, as the user gave it.
+pub fn read(path: Path, name: Str) -> DropTable {
+  text = read_as_text(path) catch e { fail BadTable { reason: e.unquoted() } }
+  parse(text) catch e { fail BadTable { reason: "{name}: {e.reason}" } }
 }
