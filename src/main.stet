@@ -5,6 +5,7 @@ import cli
 import io
 import system
 import ./aim { Aim, BelowZero, Step }
+import ./command_line { Options }
 import ./curve
 import ./drop_table { DropTable }
 import ./fraction
@@ -12,35 +13,6 @@ import ./frozen
 import ./mix { Celsius, Factor, Grams, Mix, Recipe, Share, Sugar }
 import ./report { Sample }
 import ./table_file
-import ./usage
-
-// Prints how much of an ice cream mix's water is frozen at each temperature.
-data Options {
-  water: Waters,                     // water in the mix; amounts add up
-  sugar: List<(Grams, Factor)>,      // one sugar, and its factor to ordinary sugar; sugars add up
-  salt: List<Grams>,                 // salt in the mix, if any; amounts add up
-  sugar_table: cli.File,             // CSV of concentration (g per 100 g of water) and drop (°C)
-  salt_table: cli.File,              // the same for salt
-  frozen: List<Share>,               // find the warmest temperature with at least this much frozen
-  aim: (Share, BelowZero, Factor)?,  // find the least sugar to add for at most this much frozen
-  scale: Step?,                      // the step that your scale reads in; rounds --aim's amount up
-  temperatures: List<Celsius>,       // in °C, such as -5 -10 -18; optional with --frozen or --aim
-}
-  where scale is none or aim is not none, "--scale can only be given with --aim",
-    temperatures.size > 0 or frozen.size > 0 or aim is not none,
-    "too few arguments for TEMPERATURE...: expected at least 1"
-
-type Waters = List<Grams> where it.size > 0
-
-Options is cli.Cli {
-  water as "--water GRAMS",
-  sugar as "--sugar GRAMS FACTOR",
-  salt as "--salt GRAMS",
-  frozen as "--frozen PERCENT",
-  aim as "--aim PERCENT TEMPERATURE FACTOR",
-  scale as "--scale GRAMS",
-  temperatures as "TEMPERATURE"
-}
 
 table Exit    | code: u8 {
   refused     | 1
@@ -62,43 +34,9 @@ fn write_output(text: Str) {
 
 // The help is written here because cli's own printing ends with 101 if it's lost.
 fn explain_usage(stop: cli.Error) -> u8 {
-  if stop.reason is not :help {
-    arguments = Env.args().map(argument => "{argument}")
-    message = usage.better_message(stop, arguments) else return cli.report(stop)
-    return cli.report(bad_option(message))
-  }
-
+  if stop.reason is not :help { return cli.report(stop) }
   write_output(stop.help.map(line => "{line}\n").join("")) catch failure { return failure.report() }
   0
-}
-
-fn bad_option(message: LogLine) -> cli.Error { cli.invalid("freezing-curve", message) }
-
-spec fn milligrams(amounts: [Grams]) -> Int { amounts.sum(amount => amount.units) }
-
-// Returns none if the total is too large for a single amount.
-fn total(amounts: [Grams]) -> Grams? {
-  claim (result is not none) == (milligrams(amounts) <= Int.max_value())
-  claim if result is some(grams) { grams.units == milligrams(amounts) }
-
-  var sum: Grams = 0
-  for amount in amounts { sum = try sum.checked_add(amount) }
-  sum
-}
-
-fn Options.recipe(self) -> Recipe {
-  claim succeeds
-    == (0 < milligrams(@water) <= Int.max_value() and milligrams(@salt) <= Int.max_value())
-  claim if succeeds {
-    result.water.units == milligrams(@water)
-      and result.salt.units == milligrams(@salt)
-      and result.sugars.map(sugar => (sugar.grams, sugar.factor)) == @sugar
-  }
-
-  water = total(@water) else fail bad_option("--water adds up to too large an amount")
-  salt = total(@salt) else fail bad_option("--salt adds up to too large an amount")
-  if water == 0 { fail bad_option("--water has to be more than 0") }
-  Recipe { water, sugars: @sugar.map(((grams, factor)) => Sugar { grams, factor }), salt }
 }
 
 fn read_mix(options: Options, recipe: Recipe) -> Mix {
@@ -165,16 +103,6 @@ fn apply_aim(options: Options, take given: Mix) -> (Sugar?, Mix) {
   }
 
   (sweetened.added, sweetened.mix)
-}
-
-fn Options.all_temperatures(self) -> List<Celsius> {
-  claim match @aim {
-    some((_, first, _)) => result.first() == first and result[1..] == @temperatures
-    none => result == @temperatures
-  }
-
-  (_, aimed, _) = @aim else return @temperatures
-  [aimed] + @temperatures
 }
 
 fn sample_at(mix: Mix, temperature: Celsius) -> Sample {
@@ -257,11 +185,7 @@ fn run(options: Options, recipe: Recipe) {
 }
 
 fn main() -> u8 {
-  // Without reject_repeats, an option that isn't a List silently keeps only its last value.
-  options = cli.read<Options>("freezing-curve", reject_repeats: true, prints_help: false) catch e {
-    return explain_usage(e)
-  }
-
+  options = command_line.read() catch stop { return explain_usage(stop) }
   recipe = options.recipe() catch e { return cli.report(e) }
   run(options, recipe) catch e {
     return match e {
