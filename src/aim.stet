@@ -22,7 +22,10 @@ pub data Aim { share: Share, temperature: BelowZero, factor: Factor, step: Step 
 
 pub data Sweetened { added: Sugar, mix: Mix }
 
-pub type Refusal = table_ends(ingredient: Ingredient, concentration: Millionths) | too_large
+pub type Reason = table_ends(ingredient: Ingredient, concentration: Millionths) | too_large
+
+// If only the scale is at fault, `unrounded` is the amount that's advised without it.
+pub data Refusal { reason: Reason, unrounded: Grams? }
 
 pub spec fn has_at_most(mix: Mix, share: Share, point: Point) -> Bool {
   point is :settled(ice, _) and 10_000 * ice.units <= share.units * mix.water.units
@@ -94,7 +97,7 @@ pub spec fn is_unrounded(given: Mix, aim: Aim, amount: Grams?) -> Bool {
   }
 }
 
-fn ends_too_soon(solute: Solute) -> Refusal { :table_ends(solute.ingredient, solute.drops.end()) }
+fn ends_too_soon(solute: Solute) -> Reason { :table_ends(solute.ingredient, solute.drops.end()) }
 
 fn salt_reaches(mix: Mix, share: Share) -> Bool {
   claim result == not is_salt_past_end(mix, share)
@@ -238,7 +241,7 @@ pub fn sweeten(mix: Mix, aim: Aim) -> Sweetened {
 
   least = least_enough(mix.sugar, aim.factor, liquid, needed) else {
     proof no_less_will_do(mix, aim, Grams.units(Int.max_value()))
-    fail Refusal.too_large
+    fail Reason.too_large
   }
 
   proof first_is_least(mix, aim, least)
@@ -246,7 +249,7 @@ pub fn sweeten(mix: Mix, aim: Aim) -> Sweetened {
   // The step below may be nearer, but it isn't enough.
   grams = round_up(least.grams, aim.step) else {
     _ = add_enough(mix, aim, least)  // An aim that no scale could meet keeps its own reason.
-    fail Refusal.too_large
+    fail Reason.too_large
   }
 
   added = Sugar { ..least, grams }
@@ -255,9 +258,31 @@ pub fn sweeten(mix: Mix, aim: Aim) -> Sweetened {
 }
 
 // Returns none if the aim is refused even without a scale.
-pub fn unrounded_amount(mix: Mix, aim: Aim) -> Grams? {
+fn unrounded_amount(mix: Mix, aim: Aim) -> Grams? {
   claim is_unrounded(mix, aim, result)
 
   sweetened = sweeten(mix, Aim { ..aim, step: finest_step }) catch _ { return none }
   sweetened.added.grams
+}
+
+// Returns the sugar that any aim adds, and the mix that the report is for.
+pub fn apply(wanted: Aim?, take given: Mix) -> (Sugar?, Mix) {
+  claim match wanted {
+    none => succeeds and result.0 is none and identical(result.1, old given)
+    some(asked) => if succeeds {
+      result.0 is some(added) and is_least(old given, asked, added, result.1)
+    } else {
+      is_out_of_reach(old given, asked)
+    }
+  }
+
+  // No amount is ever advised for a temperature at which no mix has ice.
+  claim if succeeds and result.0 is not none { wanted is some(asked) and asked.temperature < 0 }
+
+  aim = wanted else return (none, given)
+  sweetened = sweeten(given, aim) catch reason {
+    fail Refusal { reason, unrounded: unrounded_amount(given, aim) }
+  }
+
+  (sweetened.added, sweetened.mix)
 }

@@ -2,12 +2,12 @@
 must only panic explicitly
 
 import cli
-import ./aim { BelowZero, Step }
+import ./aim { Aim, BelowZero, Step }
 import ./mix { Celsius, Factor, Grams, Recipe, Share, Sugar }
 import ./usage
 
 // Prints how much of an ice cream mix's water is frozen at each temperature.
-pub data Options {
+data Options {
   water: Waters,                     // water in the mix; amounts add up
   sugar: List<(Grams, Factor)>,      // one sugar, and its factor to ordinary sugar; sugars add up
   salt: List<Grams>,                 // salt in the mix, if any; amounts add up
@@ -34,6 +34,16 @@ Options is cli.Cli {
   temperatures as "TEMPERATURE"
 }
 
+// What the rest of the program sees of the options.
+pub data Request {
+  recipe: Recipe,
+  sugar_table: cli.File,
+  salt_table: cli.File,
+  aim: Aim?,
+  temperatures: List<Celsius>,  // The aim's comes first.
+  shares: List<Share>,
+}
+
 fn bad_option(message: LogLine) -> cli.Error { cli.invalid("freezing-curve", message) }
 
 spec fn milligrams(amounts: [Grams]) -> Int { amounts.sum(amount => amount.units) }
@@ -48,14 +58,19 @@ fn total(amounts: [Grams]) -> Grams? {
   sum
 }
 
-pub fn Options.recipe(self) -> Recipe {
-  claim succeeds
-    == (0 < milligrams(@water) <= Int.max_value() and milligrams(@salt) <= Int.max_value())
-  claim if succeeds {
-    result.water.units == milligrams(@water)
-      and result.salt.units == milligrams(@salt)
-      and result.sugars.map(sugar => (sugar.grams, sugar.factor)) == @sugar
-  }
+spec fn Options.has_usable_totals(self) -> Bool {
+  0 < milligrams(@water) <= Int.max_value() and milligrams(@salt) <= Int.max_value()
+}
+
+spec fn Options.adds_up_to(self, recipe: Recipe) -> Bool {
+  recipe.water.units == milligrams(@water)
+    and recipe.salt.units == milligrams(@salt)
+    and recipe.sugars.map(sugar => (sugar.grams, sugar.factor)) == @sugar
+}
+
+fn Options.recipe(self) -> Recipe {
+  claim succeeds == @has_usable_totals()
+  claim if succeeds { @adds_up_to(result) }
 
   water = total(@water) else fail bad_option("--water adds up to too large an amount")
   salt = total(@salt) else fail bad_option("--salt adds up to too large an amount")
@@ -63,23 +78,45 @@ pub fn Options.recipe(self) -> Recipe {
   Recipe { water, sugars: @sugar.map(((grams, factor)) => Sugar { grams, factor }), salt }
 }
 
-pub fn Options.all_temperatures(self) -> List<Celsius> {
-  claim match @aim {
-    some((_, first, _)) => result.first() == first and result[1..] == @temperatures
-    none => result == @temperatures
+fn Options.request(self) -> Request {
+  claim succeeds == @has_usable_totals()
+  claim if succeeds { @adds_up_to(result.recipe) and result.shares == @frozen }
+  claim if succeeds {
+    match @aim {
+      some((most, at, by_factor)) => {
+        asked = Aim { share: most, temperature: at, factor: by_factor, step: @scale else 0.001 }
+        result.aim == asked and result.temperatures == [at] + @temperatures
+      }
+      none => result.aim is none and result.temperatures == @temperatures
+    }
   }
 
-  (_, aimed, _) = @aim else return @temperatures
-  [aimed] + @temperatures
+  var request = Request {
+    recipe: @recipe(),
+    sugar_table: @sugar_table,
+    salt_table: @salt_table,
+    aim: none,
+    temperatures: @temperatures,
+    shares: @frozen,
+  }
+
+  if @aim is some((share, temperature, factor)) {
+    request.aim = Aim { share, temperature, factor, step: @scale else aim.finest_step }
+    request.temperatures.insert(0, temperature)
+  }
+
+  request
 }
 
-// A request for help fails too, with the reason :help, and is left for the caller to print.
-pub fn read() -> Options {
+// Asking for help fails too, with the reason :help, and the caller has to print it.
+pub fn read() -> Request {
   // Without reject_repeats, an option that isn't a List silently keeps only its last value.
-  cli.read<Options>("freezing-curve", reject_repeats: true, prints_help: false) catch stop {
-    if stop.reason is :help { fail stop }
+  options = cli.read<Options>("freezing-curve", reject_repeats: true, prints_help: false) catch e {
+    if e.reason is :help { fail e }
     arguments = Env.args().map(argument => "{argument}")
-    message = usage.better_message(stop, arguments) else fail stop
+    message = usage.better_message(e, arguments) else fail e
     fail bad_option(message)
   }
+
+  options.request()
 }

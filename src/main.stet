@@ -4,13 +4,12 @@ must only panic explicitly
 import cli
 import io
 import system
-import ./aim { Aim, BelowZero, Step }
-import ./command_line { Options }
+import ./aim
+import ./command_line { Request }
 import ./curve
-import ./drop_table { DropTable }
 import ./fraction
 import ./frozen
-import ./mix { Celsius, Factor, Grams, Mix, Recipe, Share, Sugar }
+import ./mix { Celsius, Mix, Share }
 import ./report { Sample }
 import ./table_file
 
@@ -39,16 +38,17 @@ fn explain_usage(stop: cli.Error) -> u8 {
   0
 }
 
-fn read_mix(options: Options, recipe: Recipe) -> Mix {
+fn read_mix(request: Request) -> Mix {
+  spec recipe = request.recipe
   claim if succeeds {
     result.water == recipe.water
       and result.sugar.nanograms.value() == mix.sugar_equivalent(recipe.sugars)
       and result.salt.nanograms.value() == fraction.whole(recipe.salt.units * 1_000_000)
   }
 
-  sugar_table = table_file.read(options.sugar_table.path(), options.sugar_table.text())
-  salt_table = table_file.read(options.salt_table.path(), options.salt_table.text())
-  Mix(recipe, sugar_table, salt_table) catch e {
+  sugar_table = table_file.read(request.sugar_table.path(), request.sugar_table.text())
+  salt_table = table_file.read(request.salt_table.path(), request.salt_table.text())
+  Mix(request.recipe, sugar_table, salt_table) catch e {
     fail match e {
       mix.SameTables(_) => Failure {
         exit: :bad_input,
@@ -60,49 +60,6 @@ fn read_mix(options: Options, recipe: Recipe) -> Mix {
       }
     }
   }
-}
-
-// Returns the sugar that any aim adds, and the mix that the report is for.
-fn apply_aim(options: Options, take given: Mix) -> (Sugar?, Mix) {
-  claim match options.aim {
-    none => succeeds and result.0 is none and identical(result.1, old given)
-    some((most, at, by_factor)) => {
-      asked = Aim {
-        share: most,
-        temperature: at,
-        factor: by_factor,
-        step: options.scale else 0.001,
-      }
-
-      if succeeds {
-        result.0 is some(added) and aim.is_least(old given, asked, added, result.1)
-      } else {
-        aim.is_out_of_reach(old given, asked)
-      }
-    }
-  }
-
-  // No amount is ever advised for a temperature at which no mix has ice.
-  claim if succeeds and result.0 is not none { options.aim is some((_, at, _)) and at < 0 }
-
-  // A refusal gives an amount just when one is advised without --scale, and gives that one.
-  claim before report.refused_aim_text(_, amount) {
-    options.aim is some((most, at, by_factor))
-      and aim.is_unrounded(
-        old given,
-        Aim { share: most, temperature: at, factor: by_factor, step: 0.001 },
-        amount,
-      )
-  }
-
-  (share, temperature, factor) = options.aim else return (none, given)
-  wanted = Aim { share, temperature, factor, step: options.scale else aim.finest_step }
-  sweetened = aim.sweeten(given, wanted) catch reason {
-    unrounded = aim.unrounded_amount(given, wanted)
-    fail Failure { exit: :refused, message: report.refused_aim_text(reason, unrounded) }
-  }
-
-  (sweetened.added, sweetened.mix)
 }
 
 fn sample_at(mix: Mix, temperature: Celsius) -> Sample {
@@ -142,30 +99,34 @@ fn check_answered(samples: [Sample]) {
   fail Failure { exit: :refused, message: "refused {counts.join(" and ")} past the end of a table" }
 }
 
-fn run(options: Options, recipe: Recipe) {
+fn run(request: Request) {
   // The curve is for the mix that was read, once any aim has been applied to it.
   claim before report.curve_text(advised, shown, _) {
-    any read_mix(_, given) returned loaded {
-      given == recipe and any apply_aim(asked, start) returned applied {
-        asked.aim == options.aim
-          and asked.scale == options.scale
-          and identical(start, loaded)
-          and identical(applied, (advised, shown))
+    any read_mix(given) returned loaded {
+      given.recipe == request.recipe and any aim.apply(asked, start) returned applied {
+        asked == request.aim and identical(start, loaded) and identical(applied, (advised, shown))
       }
+    }
+  }
+
+  // A refused aim gives an amount just when one is advised without --scale, and gives that one.
+  claim before report.refused_aim_text(refused) {
+    any read_mix(given) returned loaded {
+      given.aim is some(asked) and aim.is_unrounded(loaded, asked, refused.unrounded)
     }
   }
 
   // It has a row for each temperature, in order, and then one for each share.
   claim before report.curve_text(_, _, rows) {
-    rows.size == options.all_temperatures().size + options.frozen.size
-      and every i, asked in options.all_temperatures() {
+    rows.size == request.temperatures.size + request.shares.size
+      and every i, asked in request.temperatures {
         rows[i] is :at(temperature, _) and temperature == asked
       }
   }
 
   claim before report.curve_text(_, shown, rows) {
-    every i, share in options.frozen {
-      rows.get(options.all_temperatures().size + i) is some(row) and is_row_for(shown, share, row)
+    every i, share in request.shares {
+      rows.get(request.temperatures.size + i) is some(row) and is_row_for(shown, share, row)
     }
   }
 
@@ -176,18 +137,20 @@ fn run(options: Options, recipe: Recipe) {
     }
   }
 
-  (added, mix) = apply_aim(options, read_mix(options, recipe))
-  samples = options.all_temperatures().map(temperature => sample_at(mix, temperature))
-    + options.frozen.map(share => sample_with(mix, share))
+  (added, mix) = aim.apply(request.aim, read_mix(request)) catch aim.Refusal(refusal) {
+    fail Failure { exit: :refused, message: report.refused_aim_text(refusal) }
+  }
+
+  samples = request.temperatures.map(temperature => sample_at(mix, temperature))
+    + request.shares.map(share => sample_with(mix, share))
 
   write_output(report.curve_text(added, mix, samples))
   check_answered(samples)
 }
 
 fn main() -> u8 {
-  options = command_line.read() catch stop { return explain_usage(stop) }
-  recipe = options.recipe() catch e { return cli.report(e) }
-  run(options, recipe) catch e {
+  request = command_line.read() catch stop { return explain_usage(stop) }
+  run(request) catch e {
     return match e {
       table_file.BadTable(bad) => Failure { exit: :bad_input, message: bad.reason }.report()
       Failure(failure) => failure.report()

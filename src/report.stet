@@ -40,8 +40,8 @@ fn cells(sample: Sample, water: Grams) -> List<Text> {
     :at(temperature, :settled(ice, liquid)) => {
       ["{temperature}", "{ice}", "{liquid}", "{share(ice, water)}"]
     }
-    :at(temperature, :past_table(end)) => ["{temperature}", "-", "-", "-", refusal(end)]
-    :unreached(wanted, end) => ["-", "-", "-", "{wanted}", refusal(end)]
+    :at(temperature, :past_table(end)) => ["{temperature}", "-", "-", "-", past_table_text(end)]
+    :unreached(wanted, end) => ["-", "-", "-", "{wanted}", past_table_text(end)]
   }
 }
 
@@ -56,13 +56,13 @@ fn share(ice: Grams, water: Grams) -> Percent {
   Percent(100).mul_div_decimal(ice, water, :half_up) else panic("the ice is part of some water")
 }
 
-fn refusal(end: TableEnd) -> Text {
+fn past_table_text(end: TableEnd) -> Text {
   "refused: below {end.coldest} °C the {end.ingredient.name} is past its table's end, "
     + "{short(end.concentration)} g per 100 g of water"
 }
 
-pub fn refused_aim_text(reason: aim.Refusal, unrounded: Grams?) -> Text {
-  refused = match reason {
+pub fn refused_aim_text(refusal: aim.Refusal) -> Text {
+  refused = match refusal.reason {
     :table_ends(ingredient, concentration) => {
       "--aim is refused: the {ingredient.name} table ends too soon, "
         + "at {short(concentration)} g per 100 g of water"
@@ -70,7 +70,7 @@ pub fn refused_aim_text(reason: aim.Refusal, unrounded: Grams?) -> Text {
     :too_large => "--aim is refused: the amount to add is too large"
   }
 
-  grams = unrounded else return refused
+  grams = refusal.unrounded else return refused
   "{refused}. Without --scale, the amount would be {grams} g"
 }
 
