@@ -209,22 +209,26 @@ fn add_enough(mix: Mix, aim: Aim, added: Sugar) -> Mix {
   sweeter
 }
 
-pub fn sweeten(mix: Mix, aim: Aim) -> Sweetened {
-  claim if succeeds {
-    is_least(mix, aim, result.added, result.mix) and not is_salt_past_end(mix, aim.share)
+// Whether this names the salt just when it's past its end, and gives the named table's last row.
+pub spec fn is_reason(mix: Mix, aim: Aim, reason: Reason) -> Bool {
+  if is_salt_past_end(mix, aim.share) {
+    reason == :table_ends(:salt, mix.salt.drops.last_row().concentration)
   } else {
-    is_out_of_reach(mix, aim)
+    reason is :too_large or reason == :table_ends(:sugar, mix.sugar.drops.last_row().concentration)
+  }
+}
+
+// Adds the least number of milligrams that will do, whatever the aim's step.
+fn add_least(mix: Mix, aim: Aim) -> Sweetened {
+  claim if succeeds {
+    is_least(mix, Aim { ..aim, step: 0.001 }, result.added, result.mix)
+      and suffices_for(mix, aim, result.added)
+      and not is_salt_past_end(mix, aim.share)
+  } else {
+    is_out_of_reach(mix, Aim { ..aim, step: 0.001 })
   }
 
-  // A refusal names the salt just when it's past its end, and gives the named table's last row.
-  claim if fails reason {
-    if is_salt_past_end(mix, aim.share) {
-      reason == :table_ends(:salt, mix.salt.drops.last_row().concentration)
-    } else {
-      reason is :too_large
-        or reason == :table_ends(:sugar, mix.sugar.drops.last_row().concentration)
-    }
-  }
+  claim if fails reason { is_reason(mix, aim, reason) }
 
   if not salt_reaches(mix, aim.share) { fail ends_too_soon(mix.salt) }
 
@@ -245,24 +249,30 @@ pub fn sweeten(mix: Mix, aim: Aim) -> Sweetened {
   }
 
   proof first_is_least(mix, aim, least)
-
-  // The step below may be nearer, but it isn't enough.
-  grams = round_up(least.grams, aim.step) else {
-    _ = add_enough(mix, aim, least)  // An aim that no scale could meet keeps its own reason.
-    fail Reason.too_large
-  }
-
-  added = Sugar { ..least, grams }
-  proof more_suffices_too(mix, aim, least, added)
-  Sweetened { added, mix: add_enough(mix, aim, added) }
+  Sweetened { added: least, mix: add_enough(mix, aim, least) }
 }
 
-// Returns none if the aim is refused even without a scale.
-fn unrounded_amount(mix: Mix, aim: Aim) -> Grams? {
-  claim is_unrounded(mix, aim, result)
+pub fn sweeten(mix: Mix, aim: Aim) -> Sweetened {
+  claim if succeeds {
+    is_least(mix, aim, result.added, result.mix) and not is_salt_past_end(mix, aim.share)
+  } else {
+    is_out_of_reach(mix, aim)
+  }
 
-  sweetened = sweeten(mix, Aim { ..aim, step: finest_step }) catch _ { return none }
-  sweetened.added.grams
+  claim if fails refusal { is_reason(mix, aim, refusal.reason) }
+  claim if fails refusal { is_unrounded(mix, aim, refusal.unrounded) }
+
+  least = add_least(mix, aim) catch reason { fail Refusal { reason, unrounded: none } }
+  unrounded = least.added.grams
+
+  // The step below may be nearer, but it isn't enough.
+  grams = round_up(unrounded, aim.step) else fail Refusal { reason: :too_large, unrounded }
+  if grams == unrounded { return least }
+
+  added = Sugar { ..least.added, grams }
+  proof more_suffices_too(mix, aim, least.added, added)
+  sweeter = add_enough(mix, aim, added) catch reason { fail Refusal { reason, unrounded } }
+  Sweetened { added, mix: sweeter }
 }
 
 // Returns the sugar that any aim adds, and the mix that the report is for.
@@ -276,13 +286,14 @@ pub fn apply(wanted: Aim?, take given: Mix) -> (Sugar?, Mix) {
     }
   }
 
+  claim if fails refusal {
+    wanted is some(asked) and is_unrounded(old given, asked, refusal.unrounded)
+  }
+
   // No amount is ever advised for a temperature at which no mix has ice.
   claim if succeeds and result.0 is not none { wanted is some(asked) and asked.temperature < 0 }
 
   aim = wanted else return (none, given)
-  sweetened = sweeten(given, aim) catch reason {
-    fail Refusal { reason, unrounded: unrounded_amount(given, aim) }
-  }
-
+  sweetened = sweeten(given, aim)
   (sweetened.added, sweetened.mix)
 }

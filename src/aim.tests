@@ -1,5 +1,6 @@
 import ./samples { mix_of, recipe_of, salt_table, sugar_table, table_of }
 
+// Fails with just the reason if the aim is refused.
 fn amount(
   sample: Mix,
   share: Share,
@@ -7,7 +8,9 @@ fn amount(
   factor: Factor = 1,
   step: Step = 0.001,
 ) -> Grams {
-  sweeten(sample, Aim { share, temperature, factor, step }).added.grams
+  aim = Aim { share, temperature, factor, step }
+  sweetened = sweeten(sample, aim) catch refusal { fail refusal.reason }
+  sweetened.added.grams
 }
 
 test "the sugar makes up the drop that the salt leaves, by its factor" {
