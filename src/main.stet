@@ -6,11 +6,10 @@ import io
 import system
 import ./aim
 import ./command_line { Request }
-import ./curve
 import ./fraction
-import ./frozen
-import ./mix { Celsius, Mix, Share }
-import ./report { Sample }
+import ./mix { Mix }
+import ./report
+import ./report_row { ReportRow, is_row_for }
 import ./table_file
 
 table Exit    | code: u8 {
@@ -62,29 +61,9 @@ fn read_mix(request: Request) -> Mix {
   }
 }
 
-fn sample_at(mix: Mix, temperature: Celsius) -> Sample {
-  :at(temperature, curve.point_at(mix, temperature))
-}
-
-spec fn is_row_for(mix: Mix, share: Share, row: Sample) -> Bool {
-  match row {
-    :at(temperature, _) => frozen.is_warmest(mix, share, :at(temperature))
-    :unreached(wanted, end) => wanted == share and frozen.is_warmest(mix, share, :past_table(end))
-  }
-}
-
-fn sample_with(mix: Mix, share: Share) -> Sample {
-  claim result.is_from(mix) and is_row_for(mix, share, result)
-
-  match frozen.warmest(mix, share) {
-    :at(temperature) => sample_at(mix, temperature)
-    :past_table(end) => :unreached(share, end)
-  }
-}
-
-fn check_answered(samples: [Sample]) {
-  temperatures = samples.count(sample => sample is :at(_, :past_table(_)))
-  shares = samples.count(sample => sample is :unreached(_, _))
+fn check_answered(rows: [ReportRow]) {
+  temperatures = rows.count(row => row is :at(_, :past_table(_)))
+  shares = rows.count(row => row is :unreached(_, _))
   if temperatures == 0 and shares == 0 { return }
 
   var counts = List<Text>()
@@ -141,11 +120,9 @@ fn run(request: Request) {
     fail Failure { exit: :refused, message: report.refused_aim_text(refusal) }
   }
 
-  samples = request.temperatures.map(temperature => sample_at(mix, temperature))
-    + request.shares.map(share => sample_with(mix, share))
-
-  write_output(report.curve_text(added, mix, samples))
-  check_answered(samples)
+  rows = report_row.rows_for(mix, request.temperatures, request.shares)
+  write_output(report.curve_text(added, mix, rows))
+  check_answered(rows)
 }
 
 fn main() -> u8 {

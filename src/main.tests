@@ -922,7 +922,7 @@ fn number(word: Str) -> F64 { word.to_float() else panic("the curve has a number
 // A freezing point, rounded toward warmer.
 fn as_celsius(drop: F64) -> Text {
   thousandths = (drop * 1000.0 + 1e-8).to_int() else panic("the tables' drops are small")
-  "{Celsius.units(-thousandths)}"
+  "{mix.Celsius.units(-thousandths)}"
 }
 
 fn expected_refusal(model: Model) -> Text {

@@ -3,27 +3,17 @@ must not panic
 
 import unicode
 import ./aim
-import ./curve { Point }
 import ./drop_table { short }
-import ./mix { Celsius, Grams, Mix, Percent, Share, StartsOutside, Sugar, TableEnd }
+import ./mix { Grams, Mix, Percent, StartsOutside, Sugar, TableEnd }
+import ./report_row { ReportRow }
 
-// A row is for a temperature, or for a share that no answered temperature has.
-pub type Sample = at(temperature: Celsius, point: Point) | unreached(wanted: Share, end: TableEnd)
-
-pub spec fn Sample.is_from(self, mix: Mix) -> Bool {
-  match self {
-    :at(temperature, point) => curve.is_answer(mix, temperature, point)
-    :unreached(_, end) => mix.ends_at(end)
-  }
-}
-
-pub fn curve_text(added: Sugar?, mix: Mix, samples: [Sample]) -> Text {
+pub fn curve_text(added: Sugar?, mix: Mix, rows: [ReportRow]) -> Text {
   // No caller can print a row that the proofs in curve.stet don't cover.
-  proved require every sample in samples { sample.is_from(mix) }
+  proved require every row in rows { row.is_from(mix) }
 
-  var rows: List<List<Text>> = [["Temperature (°C)", "Ice (g)", "Liquid (g)", "Frozen (%)"]]
-  for sample in samples { rows.push(cells(sample, mix.water)) }
-  body = unicode.format_table(rows, [:right, :right, :right, :right])
+  var lines: List<List<Text>> = [["Temperature (°C)", "Ice (g)", "Liquid (g)", "Frozen (%)"]]
+  for row in rows { lines.push(cells(row, mix.water)) }
+  body = unicode.format_table(lines, [:right, :right, :right, :right])
   advice = if added is some(sugar) { addition(sugar) } else { "" }
   "{advice}Initial freezing point: {mix.initial_freezing_point()} °C\n\n{body}"
 }
@@ -32,11 +22,11 @@ fn addition(sugar: Sugar) -> Text {
   "Add {sugar.grams} g of sugar with factor {short(sugar.factor)}\n"
 }
 
-fn cells(sample: Sample, water: Grams) -> List<Text> {
+fn cells(row: ReportRow, water: Grams) -> List<Text> {
   proved require water > 0
-  proved require if sample is :at(_, :settled(ice, _)) { ice <= water }
+  proved require if row is :at(_, :settled(ice, _)) { ice <= water }
 
-  match sample {
+  match row {
     :at(temperature, :settled(ice, liquid)) => {
       ["{temperature}", "{ice}", "{liquid}", "{share(ice, water)}"]
     }
