@@ -1,4 +1,4 @@
-// The command line, the files and the exit codes.
+// Runs the steps of the command in order, writes its output and chooses its exit code.
 must only panic explicitly
 
 import cli
@@ -9,7 +9,7 @@ import ./command_line { Request }
 import ./fraction
 import ./mix { Mix }
 import ./report
-import ./report_row { ReportRow, is_row_for }
+import ./report_row { is_row_for }
 import ./table_file
 
 table Exit    | code: u8 {
@@ -18,22 +18,19 @@ table Exit    | code: u8 {
   output_lost | 3
 }
 
-type Failure { exit: Exit, message: Text }
-
-fn Failure.report(self) -> u8 {
-  io.report(@exit.code, "freezing-curve: {system.unquoted_line(@message)}")
+fn Exit.report(self, message: Str) -> u8 {
+  io.report(@code, "freezing-curve: {system.unquoted_line(message)}")
 }
 
-fn write_output(text: Str) {
-  io.write_stdout(text) catch e {
-    fail Failure { exit: :output_lost, message: "the output is incomplete: {e}" }
-  }
+fn report_lost_output(e: io.Error) -> u8 {
+  Exit.output_lost.report("the output is incomplete: {e}")
 }
 
 // The help is written here because cli's own printing ends with 101 if it's lost.
 fn explain_usage(stop: cli.Error) -> u8 {
   if stop.reason is not :help { return cli.report(stop) }
-  write_output(stop.help.map(line => "{line}\n").join("")) catch failure { return failure.report() }
+  help = stop.help.map(line => "{line}\n").join("")
+  io.write_stdout(help) catch e { return report_lost_output(e) }
   0
 }
 
@@ -47,35 +44,7 @@ fn read_mix(request: Request) -> Mix {
 
   sugar_table = table_file.read(request.sugar_table.path(), request.sugar_table.text())
   salt_table = table_file.read(request.salt_table.path(), request.salt_table.text())
-  Mix(request.recipe, sugar_table, salt_table) catch e {
-    fail match e {
-      mix.SameTables(_) => Failure {
-        exit: :bad_input,
-        message: "--sugar-table and --salt-table have the same rows, but each needs its own table",
-      }
-      mix.StartsOutside(outside) => Failure {
-        exit: :refused,
-        message: report.outside_text(outside),
-      }
-    }
-  }
-}
-
-fn check_answered(rows: [ReportRow]) {
-  temperatures = rows.count(row => row is :at(_, :past_table(_)))
-  shares = rows.count(row => row is :unreached(_, _))
-  if temperatures == 0 and shares == 0 { return }
-
-  var counts = List<Text>()
-  if temperatures > 0 {
-    counts.push(temperatures.with_noun("temperature", "temperatures"))
-  }
-
-  if shares > 0 {
-    counts.push(shares.with_noun("--frozen share", "--frozen shares"))
-  }
-
-  fail Failure { exit: :refused, message: "refused {counts.join(" and ")} past the end of a table" }
+  Mix(request.recipe, sugar_table, salt_table)
 }
 
 fn run(request: Request) {
@@ -85,13 +54,6 @@ fn run(request: Request) {
       given.recipe == request.recipe and any aim.apply(asked, start) returned applied {
         asked == request.aim and identical(start, loaded) and identical(applied, (advised, shown))
       }
-    }
-  }
-
-  // A refused aim gives an amount just when one is advised without --scale, and gives that one.
-  claim before report.refused_aim_text(refused) {
-    any read_mix(given) returned loaded {
-      given.aim is some(asked) and aim.is_unrounded(loaded, asked, refused.unrounded)
     }
   }
 
@@ -116,21 +78,29 @@ fn run(request: Request) {
     }
   }
 
-  (added, mix) = aim.apply(request.aim, read_mix(request)) catch aim.Refusal(refusal) {
-    fail Failure { exit: :refused, message: report.refused_aim_text(refusal) }
-  }
-
+  (added, mix) = aim.apply(request.aim, read_mix(request))
   rows = report_row.rows_for(mix, request.temperatures, request.shares)
-  write_output(report.curve_text(added, mix, rows))
-  check_answered(rows)
+  io.write_stdout(report.curve_text(added, mix, rows))
+  report_row.check_answered(rows)
 }
 
 fn main() -> u8 {
+  // A refused aim gives an amount just when one is advised without --scale, and gives that one.
+  claim before report.refused_aim_text(refused) {
+    any read_mix(given) returned loaded {
+      given.aim is some(asked) and aim.is_unrounded(loaded, asked, refused.unrounded)
+    }
+  }
+
   request = command_line.read() catch stop { return explain_usage(stop) }
   run(request) catch e {
     return match e {
-      table_file.BadTable(bad) => Failure { exit: :bad_input, message: bad.reason }.report()
-      Failure(failure) => failure.report()
+      table_file.BadTable(bad) => Exit.bad_input.report(bad.reason)
+      mix.SameTables(_) => Exit.bad_input.report(report.same_tables_text)
+      mix.StartsOutside(outside) => Exit.refused.report(report.outside_text(outside))
+      aim.Refusal(refusal) => Exit.refused.report(report.refused_aim_text(refusal))
+      report_row.RefusedRows(counts) => Exit.refused.report(report.refused_rows_text(counts))
+      io.Error(error) => report_lost_output(error)  // A file that can't be read is a BadTable.
     }
   }
 

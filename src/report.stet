@@ -1,11 +1,12 @@
-// The words and the table that the user reads.
+// The words for an answer: the table that the user reads, and why a mix, a row or an aim is
+// refused.
 must not panic
 
 import unicode
 import ./aim
 import ./drop_table { short }
 import ./mix { Grams, Mix, Percent, StartsOutside, Sugar, TableEnd }
-import ./report_row { ReportRow }
+import ./report_row { RefusedRows, ReportRow }
 
 pub fn curve_text(added: Sugar?, mix: Mix, rows: [ReportRow]) -> Text {
   // No caller can print a row that the proofs in curve.stet don't cover.
@@ -51,6 +52,19 @@ fn past_table_text(end: TableEnd) -> Text {
     + "{short(end.concentration)} g per 100 g of water"
 }
 
+pub fn refused_rows_text(refused: RefusedRows) -> Text {
+  var counts = List<Text>()
+  if refused.temperatures > 0 {
+    counts.push(refused.temperatures.with_noun("temperature", "temperatures"))
+  }
+
+  if refused.shares > 0 {
+    counts.push(refused.shares.with_noun("--frozen share", "--frozen shares"))
+  }
+
+  "refused {counts.join(" and ")} past the end of a table"
+}
+
 pub fn refused_aim_text(refusal: aim.Refusal) -> Text {
   refused = match refusal.reason {
     :table_ends(ingredient, concentration) => {
@@ -63,6 +77,9 @@ pub fn refused_aim_text(refusal: aim.Refusal) -> Text {
   grams = refusal.unrounded else return refused
   "{refused}. Without --scale, the amount would be {grams} g"
 }
+
+pub const same_tables_text =
+  "--sugar-table and --salt-table have the same rows, but each needs its own table"
 
 pub fn outside_text(outside: StartsOutside) -> Text {
   amount = match outside.concentration {

@@ -41,3 +41,12 @@ pub fn rows_for(mix: Mix, temperatures: [Celsius], shares: [Share]) -> List<Repo
   temperatures.map(temperature => temperature_row(mix, temperature))
     + shares.map(share => share_row(mix, share))
 }
+
+// How many rows of each kind are past the end of a table.
+pub data RefusedRows { temperatures: Int, shares: Int }
+
+pub fn check_answered(rows: [ReportRow]) {
+  temperatures = rows.count(row => row is :at(_, :past_table(_)))
+  shares = rows.count(row => row is :unreached(_, _))
+  if temperatures > 0 or shares > 0 { fail RefusedRows { temperatures, shares } }
+}
