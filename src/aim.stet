@@ -14,9 +14,9 @@ pub type Step = Grams where it > 0, "a step has to be more than 0"
 
 pub const finest_step: Step = 0.001
 
-// No mix has ice at 0 °C or above, so an aim there is always a slip.
-pub type BelowZero = Celsius
-  where it < 0, "its temperature has to be below 0. Was the minus sign left out?"
+// No mix has ice at 0 °C or above, so an aim there is always a slip. usage.stet words its refusal,
+// and has to change if this rule does.
+pub type BelowZero = Celsius where it < 0
 
 pub data Aim { share: Share, temperature: BelowZero, factor: Factor, step: Step }
 

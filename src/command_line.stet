@@ -24,6 +24,8 @@ data Options {
 
 type Waters = List<Grams> where it.size > 0
 
+// `quantities` in usage.stet lists the numbers that each option takes. If you add an option that
+// takes one, or change an option's name or values, change that too.
 Options is cli.Cli {
   water as "--water GRAMS",
   sugar as "--sugar GRAMS FACTOR",

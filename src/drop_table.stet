@@ -7,7 +7,9 @@ import ./fraction { Fraction, Ratio, whole }
 part proofs/drop_table
 
 pub type SixPlaces = Decimal(6)
-pub type Millionths = SixPlaces where it >= 0, "can't be negative"
+
+// usage.stet words the refusal of a factor that isn't one of these, and has to change if this does.
+pub type Millionths = SixPlaces where it >= 0
 
 pub fn short(number: Millionths) -> Text { number.text().without_trailing_zeros() }
 

@@ -3,6 +3,7 @@ import random
 import server/scenarios { CommandResult, run_command, start_command, write_file }
 import ./model { Dissolved, Model }
 import ./spelling { Spelling, Zeros }
+import ./usage
 
 fn with_tables(scene: fn()) {
   scenarios.run(
@@ -780,6 +781,37 @@ test "the help has --frozen, --aim and --scale" with scenarios {
   })
 }
 
+test "the help is printed in full" with scenarios {
+  expected = """
+    usage: freezing-curve [options] [TEMPERATURE...]
+    Prints how much of an ice cream mix's water is frozen at each temperature.
+      TEMPERATURE                       in °C, such as -5 -10 -18; optional with --frozen or --aim
+      --water GRAMS                     water in the mix; amounts add up (required) (can be repeated)
+      --sugar GRAMS FACTOR              one sugar, and its factor to ordinary sugar; sugars add up (can be repeated)
+      --salt GRAMS                      salt in the mix, if any; amounts add up (can be repeated)
+      --sugar-table PATH                CSV of concentration (g per 100 g of water) and drop (°C) (required)
+      --salt-table PATH                 the same for salt (required)
+      --frozen PERCENT                  find the warmest temperature with at least this much frozen (can be repeated)
+      --aim PERCENT TEMPERATURE FACTOR  find the least sugar to add for at most this much frozen
+      --scale GRAMS                     the step that your scale reads in; rounds --aim's amount up
+      -h, --help
+
+    """
+  with_tables(() => {
+    expect run_command("--help") == CommandResult { stdout: expected }
+  })
+}
+
+test "usage.stet knows the numbers that the help gives for each option" with scenarios {
+  with_tables(() => {
+    for line in run_command("--help").stdout.lines().filter(line => line.starts_with("  --")) {
+      words = line.trim().cut_text("  ").0.words().list()
+      numbers = words[1..].filter(word => word != "PATH")
+      expect usage.quantities(words[0]).map(quantity => quantity.word) == numbers
+    }
+  })
+}
+
 test "plain water has no ice at 0 °C, and is all ice just below it" with scenarios {
   expected = """
     Initial freezing point: 0.000 °C
@@ -883,7 +915,7 @@ test "a table that ends too soon is named, even if the scale makes the amount to
 
 test "a long exponent is blamed on decimal places, as is a number that's both huge and too fine"
     with scenarios {
-  grams = each("1e0001", "99999999999999999999.0001")
+  grams = each("", "-") + each("1e0001", "99999999999999999999.0001")
   with_tables(() => {
     expect freeze("--water {grams} -5")
       == stopped(2, "--water has to be a number with at most 3 decimal places (see --help)")

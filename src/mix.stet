@@ -7,10 +7,14 @@ import ./fraction { Fraction, Ratio, whole }
 
 part table_end, proofs/mix
 
+// usage.stet words the refusal of a number that's negative or too large. It has to change if one of
+// these types, or Share or Factor, gets another base type or allows another sign.
 pub type ThreePlaces = Decimal(3)
-pub type Grams = ThreePlaces where it >= 0, "can't be negative"
 pub type Celsius = Decimal(3)
 pub type Percent = Decimal(2)
+
+// No user sees this message, but without one cli would add "(at least 0)" to the help.
+pub type Grams = ThreePlaces where it >= 0, "an amount is 0 or more"
 
 // How much of the starting water the user wants frozen.
 pub type Share = Percent where 0 < it < 100, "a percentage has to be more than 0 and less than 100"
