@@ -1,15 +1,15 @@
-import ./samples { mix_of, recipe_of, salt_table, sugar_table, table_of }
+import ./fixtures { mix_of, recipe_of, salt_table, sugar_table, table_of }
 
 // Fails with just the reason if the aim is refused.
 fn amount(
-  sample: Mix,
+  given: Mix,
   share: Share,
   temperature: BelowZero,
   factor: Factor = 1,
   step: Step = 0.001,
 ) -> Grams {
   aim = Aim { share, temperature, factor, step }
-  sweetened = sweeten(sample, aim) catch refusal { fail refusal.reason }
+  sweetened = sweeten(given, aim) catch refusal { fail refusal.reason }
   sweetened.added.grams
 }
 
@@ -58,11 +58,11 @@ test "the largest amount may be added, but no more" {
   water: Grams = 36_893_488_147_419.108
   factor: Factor = each(0.943, 0.942_999)
   sugars: List<Sugar> = [Sugar { grams: 0.001, factor }]
-  sample = Mix(mix.Recipe { water, sugars, salt: 0 }, sugar_table(), salt_table())
+  given = Mix(mix.Recipe { water, sugars, salt: 0 }, sugar_table(), salt_table())
   if factor == 0.943 {
-    expect amount(sample, 50, -3, factor: 0.001) == Grams.units(Int.max_value())
+    expect amount(given, 50, -3, factor: 0.001) == Grams.units(Int.max_value())
   } else {
-    expect amount(sample, 50, -3, factor: 0.001) fails :too_large
+    expect amount(given, 50, -3, factor: 0.001) fails :too_large
   }
 }
 
@@ -99,19 +99,19 @@ test "a step that overshoots will do only if the mix still starts inside its tab
 
 test "an amount may be rounded up to the largest, but no further" {
   // This takes 7.5e15 g.
-  sample = mix_of(9e15, 0, 0)
+  given = mix_of(9e15, 0, 0)
   largest: Step = 9_223_372_036_854_775.807
-  expect amount(sample, 50, -3, factor: 0.3, step: largest) == largest
-  expect amount(sample, 50, -3, factor: 0.3, step: 4_611_686_018_427_387.903) == largest - 0.001
-  expect amount(sample, 50, -3, factor: 0.3, step: 4_611_686_018_427_387.904) fails :too_large
+  expect amount(given, 50, -3, factor: 0.3, step: largest) == largest
+  expect amount(given, 50, -3, factor: 0.3, step: 4_611_686_018_427_387.903) == largest - 0.001
+  expect amount(given, 50, -3, factor: 0.3, step: 4_611_686_018_427_387.904) fails :too_large
 }
 
 test "an aim that's refused keeps its reason, even if rounding would make its amount too large" {
   // Only the table's very end has the drop, and the milligram that reaches it, at about 7e15 g,
   // goes past it.
-  sample = mix_of(9e15, 0, 4.5e13)
+  given = mix_of(9e15, 0, 4.5e13)
   step: Step = each(0.001, 5e15)
-  expect amount(sample, 50, -16.6, 1.3, step) fails :table_ends(:sugar, _)
+  expect amount(given, 50, -16.6, 1.3, step) fails :table_ends(:sugar, _)
 }
 
 type Few = Int where 0 <= it <= 3
@@ -124,7 +124,8 @@ fn drawn_table(middle: Millionths, end: Millionths, rises: (Few, Few)) -> drop_t
   table_of([(0, 0), (middle, first), (end, first + Millionths.units(rises.1 * 1_000_000))])
 }
 
-// The ticket's rule, by listing each amount in turn until the mix starts outside its table.
+// The least whole number of steps with which the aim's temperature is answered with at most its
+// share. It lists each amount in turn, until the mix starts outside its table.
 fn first_that_will_do(recipe: mix.Recipe, given: Mix, aim: Aim) -> Grams? {
   var grams: Grams = 0
   loop {

@@ -1,8 +1,8 @@
 import ./drop_table { Millionths }
-import ./samples { mix_of, recipe_of, salt_table, sugar_table, table_of }
+import ./fixtures { mix_of, recipe_of, salt_table, sugar_table, table_of }
 
-fn ice_at(sample: Mix, temperature: Celsius) -> Grams? {
-  if point_at(sample, temperature) is :settled(ice, _) { ice } else { none }
+fn ice_at(given: Mix, temperature: Celsius) -> Grams? {
+  if point_at(given, temperature) is :settled(ice, _) { ice } else { none }
 }
 
 test "water freezes until the two drops add up to the temperature" {
@@ -35,9 +35,9 @@ test "a table's last row is answered, and anything colder is refused" {
 
 test "a flat stretch of a table gives the least ice" {
   flat = table_of([(0, 0), (10, 1), (50, 1), (100, 5)])
-  sample = Mix(recipe_of(200, 10, 0), flat, salt_table())
-  expect ice_at(sample, -1) == 100
-  expect ice_at(sample, -1.001) == 180.005
+  given = Mix(recipe_of(200, 10, 0), flat, salt_table())
+  expect ice_at(given, -1) == 100
+  expect ice_at(given, -1.001) == 180.005
 }
 
 test "plain water is all ice below zero" {
@@ -55,7 +55,7 @@ test "the largest drops don't overflow" {
   most = Millionths.units(Int.max_value())
   sugar_drops = table_of([(1, most), (most, most)])
   salt_drops = table_of([(2, most), (most, most)])
-  sample = Mix(recipe_of(0.001, 100, 3), sugar_drops, salt_drops)
-  expect ice_at(sample, -18_446_744_073_709.551) == 0
-  expect ice_at(sample, -18_446_744_073_709.552) is none
+  given = Mix(recipe_of(0.001, 100, 3), sugar_drops, salt_drops)
+  expect ice_at(given, -18_446_744_073_709.551) == 0
+  expect ice_at(given, -18_446_744_073_709.552) is none
 }

@@ -11,7 +11,7 @@ pub type SixPlaces = Decimal(6)
 // usage.stet words the refusal of a factor that isn't one of these, and has to change if this does.
 pub type Millionths = SixPlaces where it >= 0
 
-pub fn short(number: Millionths) -> Text { number.text().without_trailing_zeros() }
+pub fn without_trailing_zeros(number: Millionths) -> Text { number.text().without_trailing_zeros() }
 
 // The concentration is in grams per 100 g of water, and the drop is in degrees Celsius.
 pub data Row { concentration: Millionths, drop: Millionths }

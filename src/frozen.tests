@@ -1,4 +1,4 @@
-import ./samples { mix_of, recipe_of, salt_table, table_of }
+import ./fixtures { mix_of, recipe_of, salt_table, table_of }
 
 test "a share that's met exactly needs nothing colder" {
   expect warmest(mix_of(600, 150, 3), 75) == :at(-8.2)
@@ -26,14 +26,14 @@ test "a share at a table's last row is answered, and any more is refused" {
 
 test "a share inside a flat stretch is reached just below it" {
   flat = table_of([(0, 0), (10, 1), (50, 1), (100, 5)])
-  sample = Mix(recipe_of(200, 10, 0), flat, salt_table())
-  expect warmest(sample, 50) == :at(-1)
-  expect warmest(sample, each(50.01, 90)) == :at(-1.001)
+  given = Mix(recipe_of(200, 10, 0), flat, salt_table())
+  expect warmest(given, 50) == :at(-1)
+  expect warmest(given, each(50.01, 90)) == :at(-1.001)
 }
 
 test "a share inside a flat stretch that ends the table is refused" {
-  sample = Mix(recipe_of(200, 10, 0), table_of([(0, 0), (10, 1), (50, 1)]), salt_table())
-  expect warmest(sample, 50.01)
+  given = Mix(recipe_of(200, 10, 0), table_of([(0, 0), (10, 1), (50, 1)]), salt_table())
+  expect warmest(given, 50.01)
     == :past_table(TableEnd { ingredient: :sugar, concentration: 50, coldest: -1 })
 }
 

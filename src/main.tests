@@ -960,7 +960,7 @@ fn as_celsius(drop: F64) -> Text {
 fn expected_refusal(model: Model) -> Text {
   (first, drop) = model.limit() else panic("a mix that's refused has a limit")
   "refused: below {as_celsius(drop)} °C the {first.name} is past its table's end, "
-    + "{first.table_end()} g per 100 g of water"
+    + "{first.last_concentration()} g per 100 g of water"
 }
 
 fn expected_outside(model: Model) -> Text {
@@ -968,7 +968,7 @@ fn expected_outside(model: Model) -> Text {
   amount = (solute.concentration(model.water) * 1e6 + 1e-4).floor() / 1e6
   measure = if solute.name == "sugar" { "sugar equivalent" } else { "salt" }
   "the mix starts outside the {solute.name} table: it has {amount} g of {measure} per 100 g of "
-    + "water, and the table covers {solute.table_start()} to {solute.table_end()}"
+    + "water, and the table covers {solute.first_concentration()} to {solute.last_concentration()}"
 }
 
 fn expect_row(line: Str, model: Model, temperature: F64) {
@@ -1108,7 +1108,7 @@ test "an aim's amount gives the same rows when it's listed, and a milligram less
       short = if model.salt_reaches(percent) { model.sugar } else { model.salt }
       expect printed == stopped(
         1,
-        "--aim is refused: the {short.name} table ends too soon, at {short.table_end()} g per 100 g of water",
+        "--aim is refused: the {short.name} table ends too soon, at {short.last_concentration()} g per 100 g of water",
       )
       return
     }
@@ -1154,7 +1154,7 @@ test "a scale gives the report that rounding by hand would, or else refuses the 
     alone = freeze("{options} --sugar {grams} {factor} {temperature}")
     if alone.exit_code == 1 {
       expect printed == scale_refusal(
-        "the sugar table ends too soon, at {model.sugar.table_end()} g per 100 g of water",
+        "the sugar table ends too soon, at {model.sugar.last_concentration()} g per 100 g of water",
         advised,
       )
       return

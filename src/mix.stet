@@ -53,14 +53,14 @@ pub data SameTables {}
 pub data StartsOutside {
   ingredient: Ingredient,
   concentration: Millionths?,
-  table_start: Millionths,
-  table_end: Millionths,
+  first_concentration: Millionths,
+  last_concentration: Millionths,
 }
 
 // Whether this gives the table's own first and last concentrations, and the mix's.
 pub spec fn StartsOutside.describes(self, drops: DropTable, strength: Ratio) -> Bool {
-  @table_start == drops.rows[0].concentration
-    and @table_end == drops.last_row().concentration
+  @first_concentration == drops.rows[0].concentration
+    and @last_concentration == drops.last_row().concentration
     and match @concentration {
       some(rounded) => rounded.units == strength.floor()
       none => strength.floor() > Int.max_value()
@@ -76,11 +76,11 @@ pub proof fn refused_start_reads_as_outside(
 ) {
   require outside.describes(drops, strength), not drops.spans(strength)
   claim if outside.concentration is some(written) {
-    written < outside.table_start or written >= outside.table_end
+    written < outside.first_concentration or written >= outside.last_concentration
   }
 
-  claim if outside.concentration == outside.table_end {
-    not strength.is_at_most(whole(outside.table_end.units))
+  claim if outside.concentration == outside.last_concentration {
+    not strength.is_at_most(whole(outside.last_concentration.units))
   }
 
   drop_table.rows_rise(drops.rows)
@@ -172,8 +172,8 @@ fn Solute.check_start(self, water: Grams) {
     fail StartsOutside {
       ingredient: @ingredient,
       concentration: concentration.floor().map(units => Millionths.units(units)),
-      table_start: @drops.start(),
-      table_end: @drops.end(),
+      first_concentration: @drops.start(),
+      last_concentration: @drops.end(),
     }
   }
 }

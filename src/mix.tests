@@ -1,4 +1,4 @@
-import ./samples { mix_of, recipe_of, salt_table, sugar_table, table_of }
+import ./fixtures { mix_of, recipe_of, salt_table, sugar_table, table_of }
 
 test "the sugar's drop and the salt's add up" {
   expect mix_of(600, 150, 0).initial_freezing_point() == -1.5

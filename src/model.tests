@@ -10,9 +10,9 @@ pub data Dissolved { name: Text, grams: F64, rows: List<(F64, F64)> }
 
 pub fn Dissolved.concentration(self, liquid: F64) -> F64 { 100.0 * @grams / liquid }
 
-pub fn Dissolved.table_start(self) -> F64 { @rows[0].0 }
+pub fn Dissolved.first_concentration(self) -> F64 { @rows[0].0 }
 
-pub fn Dissolved.table_end(self) -> F64 { @rows[@rows.size - 1].0 }
+pub fn Dissolved.last_concentration(self) -> F64 { @rows[@rows.size - 1].0 }
 
 fn Dissolved.drop(self, liquid: F64) -> F64? {
   concentration = @concentration(liquid)
@@ -53,10 +53,11 @@ pub fn Model.outside(self) -> Dissolved? {
 // What runs off its table first, and the total drop as it does. Freezing multiplies both
 // concentrations alike, so it's the one that starts further along its table.
 pub fn Model.limit(self) -> (Dissolved, F64)? {
-  is_salt = @salt.grams / @salt.table_end() > @sugar.grams / @sugar.table_end() + noise
+  is_salt =
+    @salt.grams / @salt.last_concentration() > @sugar.grams / @sugar.last_concentration() + noise
   first = if is_salt { @salt } else { @sugar }
   if first.grams == 0.0 { return none }
-  (first, try @drop(100.0 * first.grams / first.table_end()))
+  (first, try @drop(100.0 * first.grams / first.last_concentration()))
 }
 
 // Returns none if the tables end first.

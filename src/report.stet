@@ -4,7 +4,7 @@ must not panic
 
 import unicode
 import ./aim
-import ./drop_table { short }
+import ./drop_table { without_trailing_zeros }
 import ./mix { Grams, Mix, Percent, StartsOutside, Sugar, TableEnd }
 import ./report_row { RefusedRows, ReportRow }
 
@@ -20,7 +20,7 @@ pub fn curve_text(added: Sugar?, mix: Mix, rows: [ReportRow]) -> Text {
 }
 
 fn addition(sugar: Sugar) -> Text {
-  "Add {sugar.grams} g of sugar with factor {short(sugar.factor)}\n"
+  "Add {sugar.grams} g of sugar with factor {without_trailing_zeros(sugar.factor)}\n"
 }
 
 fn cells(row: ReportRow, water: Grams) -> List<Text> {
@@ -29,14 +29,14 @@ fn cells(row: ReportRow, water: Grams) -> List<Text> {
 
   match row {
     :at(temperature, :settled(ice, liquid)) => {
-      ["{temperature}", "{ice}", "{liquid}", "{share(ice, water)}"]
+      ["{temperature}", "{ice}", "{liquid}", "{rounded_percent(ice, water)}"]
     }
     :at(temperature, :past_table(end)) => ["{temperature}", "-", "-", "-", past_table_text(end)]
     :unreached(wanted, end) => ["-", "-", "-", "{wanted}", past_table_text(end)]
   }
 }
 
-fn share(ice: Grams, water: Grams) -> Percent {
+fn rounded_percent(ice: Grams, water: Grams) -> Percent {
   proved require water > 0, ice <= water
 
   // It's the nearest hundredth of a percent, and a half rounds up.
@@ -49,7 +49,7 @@ fn share(ice: Grams, water: Grams) -> Percent {
 
 fn past_table_text(end: TableEnd) -> Text {
   "refused: below {end.coldest} °C the {end.ingredient.name} is past its table's end, "
-    + "{short(end.concentration)} g per 100 g of water"
+    + "{without_trailing_zeros(end.concentration)} g per 100 g of water"
 }
 
 pub fn refused_rows_text(refused: RefusedRows) -> Text {
@@ -69,7 +69,7 @@ pub fn refused_aim_text(refusal: aim.Refusal) -> Text {
   refused = match refusal.reason {
     :table_ends(ingredient, concentration) => {
       "--aim is refused: the {ingredient.name} table ends too soon, "
-        + "at {short(concentration)} g per 100 g of water"
+        + "at {without_trailing_zeros(concentration)} g per 100 g of water"
     }
     :too_large => "--aim is refused: the amount to add is too large"
   }
@@ -84,12 +84,14 @@ pub const same_tables_text =
 pub fn outside_text(outside: StartsOutside) -> Text {
   amount = match outside.concentration {
     // It was rounded down, since a mix that's exactly at the end isn't refused.
-    some(grams) if grams == outside.table_end => "just over {short(grams)} g of"
-    some(grams) => "{short(grams)} g of"
+    some(grams) if grams == outside.last_concentration =>
+      "just over {without_trailing_zeros(grams)} g of"
+    some(grams) => "{without_trailing_zeros(grams)} g of"
     none => "far too much"
   }
 
   "the mix starts outside the {outside.ingredient.name} table: it has "
     + "{amount} {outside.ingredient.measure} per 100 g of water, "
-    + "and the table covers {short(outside.table_start)} to {short(outside.table_end)}"
+    + "and the table covers {without_trailing_zeros(outside.first_concentration)} "
+    + "to {without_trailing_zeros(outside.last_concentration)}"
 }

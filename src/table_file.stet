@@ -2,7 +2,7 @@
 import csv
 import decimal { Unbounded }
 import io
-import ./drop_table { DropTable, Flaw, Millionths, Row, SixPlaces, short }
+import ./drop_table { DropTable, Flaw, Millionths, Row, SixPlaces, without_trailing_zeros }
 
 // What a cell holds. The CSV reader's own decimals won't do, since they can't have a positive
 // exponent, and it doesn't say when one is too large.
@@ -24,7 +24,7 @@ fn read_cell(text: Str) -> Reading? {
 Reading is Shown {
   fn text(self) -> Text {
     match self {
-      :number(number) => short(number)
+      :number(number) => without_trailing_zeros(number)
       :empty => ""
       :too_large => "1e99"
       :negative => "-1"
@@ -58,7 +58,7 @@ fn is_blank_row(line: Str) -> Bool { line.split(',').all(cell => cell.is_blank()
 
 // Ends every line in LF, even inside quotes, and empties the blank ones so that the CSV reader
 // skips them. None is removed, so each keeps its number.
-fn tidy(file: Str) -> Text {
+fn normalize_lines(file: Str) -> Text {
   text = file.replace("\r\r\n", "\n").replace("\r\n", "\n").replace("\r", "\n")
   text.lines().map(line => if is_blank_row(line) { "" } else { line }).join("\n")
 }
@@ -90,7 +90,7 @@ fn check_rows_are_lines(text: Str) {
 }
 
 fn parse(file: Str) -> DropTable {
-  text = tidy(file)
+  text = normalize_lines(file)
   check_rows_are_lines(text)
   lines = decode_lines(text) catch e {
     line = match e {
@@ -110,13 +110,15 @@ fn parse(file: Str) -> DropTable {
 
 fn describe(flaw: Flaw) -> Text {
   match flaw {
-    :drop_at_zero(drop) => "the drop at concentration 0 is {short(drop)}, but has to be 0, "
-      + "since pure water freezes at 0 °C"
+    :drop_at_zero(drop) => "the drop at concentration 0 is {without_trailing_zeros(drop)}, "
+      + "but has to be 0, since pure water freezes at 0 °C"
     :too_few_rows => "a table needs at least two rows"
-    :out_of_order(before, after) => "concentrations have to rise, but "
-      + "{short(after.concentration)} comes after {short(before.concentration)}"
-    :drop_falls(before, after) => "the drop falls from {short(before.drop)} to "
-      + "{short(after.drop)} at concentration {short(after.concentration)}"
+    :out_of_order(before, after) => "concentrations have to rise, "
+      + "but {without_trailing_zeros(after.concentration)} "
+      + "comes after {without_trailing_zeros(before.concentration)}"
+    :drop_falls(before, after) => "the drop falls from {without_trailing_zeros(before.drop)} "
+      + "to {without_trailing_zeros(after.drop)} "
+      + "at concentration {without_trailing_zeros(after.concentration)}"
   }
 }
 

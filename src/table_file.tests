@@ -106,7 +106,7 @@ test "every row is read exactly, however it's laid out" (
     row.concentration += Millionths.units(step.width)
     row.drop += Millionths.units(step.rise)
     rows.push(row)
-    text.add(layout.line(step.before, short(row.concentration), "{row.drop}"))
+    text.add(layout.line(step.before, without_trailing_zeros(row.concentration), "{row.drop}"))
   }
 
   expect parse(text).rows == rows
@@ -210,7 +210,8 @@ test "whatever its other columns hold, a table gives all of its rows or is refus
 type Slip = no_slip | no_concentration | no_drop | only_note | footnote | cell_short | cell_over
 
 fn Columns.slipped_line(self, row: Row, slip: Slip, note: Note) -> Text {
-  (concentration, drop) = (short(row.concentration), short(row.drop))
+  (concentration, drop) =
+    (without_trailing_zeros(row.concentration), without_trailing_zeros(row.drop))
   match slip {
     :no_slip => @line(concentration, drop, note)
     :no_concentration => @line("", drop, note)

@@ -1,4 +1,4 @@
-// Made-up tables whose answers are easy to work out by hand.
+// Made-up tables and mixes whose answers are easy to work out by hand.
 import ./drop_table { DropTable, Millionths, Row }
 import ./mix { Grams, Mix, Recipe, Sugar }
 
