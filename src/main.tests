@@ -5,14 +5,26 @@ import ./model { Dissolved, Model }
 import ./spelling { Spelling, Zeros }
 import ./usage
 
-fn with_tables(scene: fn()) {
+// The text of sugar.csv and salt.csv.
+data Tables { sugar: Text, salt: Text }
+
+// Their answers are easy to work out by hand.
+const simple_tables = Tables {
+  sugar: "concentration,drop\n0,0\n50,3\n100,7\n200,16\n",
+  salt: "concentration,drop\n0,0\n10,6\n",
+}
+
+// The same tables as in example/.
+const example_tables = Tables {
+  sugar: "concentration,drop\n0,0\n25,1.5\n50,3.2\n75,5.1\n100,7.2\n150,11.4\n200,15.6\n",
+  salt: "concentration,drop\n0,0\n2,1.2\n5,2.9\n10,6\n",
+}
+
+fn with_tables(tables: Tables, scene: fn()) {
   scenarios.run(
     main,
     autostart: false,
-    files: [
-      ("sugar.csv", "concentration,drop\n0,0\n50,3\n100,7\n200,16\n"),
-      ("salt.csv", "concentration,drop\n0,0\n10,6\n"),
-    ],
+    files: [("sugar.csv", tables.sugar), ("salt.csv", tables.salt)],
     scene,
   )
 }
@@ -35,7 +47,7 @@ test "the curve is printed in the order that was asked for" with scenarios {
               -3.600  300.000     300.000       50.00
 
     """
-  with_tables(() => {
+  with_tables(simple_tables, () => {
     expect freeze("--water 600 --sugar 55 1 --sugar 50 1.9 --salt 3 4 -8.2 -3.6")
       == CommandResult { stdout: expected }
   })
@@ -47,7 +59,7 @@ fn last_row(printed: CommandResult) -> Text {
 }
 
 test "half of the percentage's last digit rounds up" with scenarios {
-  with_tables(() => {
+  with_tables(simple_tables, () => {
     // 1 g of 800 is exactly 0.125%, and of 800.005 it's a little less.
     expect last_row(freeze("--water 800 --sugar 159.8 1 -1.2")) == "-1.200 1.000 799.000 0.13"
     expect last_row(freeze("--water 800.005 --sugar 159.801 1 -1.2")) == "-1.200 1.000 799.005 0.12"
@@ -55,7 +67,7 @@ test "half of the percentage's last digit rounds up" with scenarios {
 }
 
 test "a temperature that's asked for twice gets two rows" with scenarios {
-  with_tables(() => {
+  with_tables(simple_tables, () => {
     rows = freeze("--water 600 --sugar 150 1 -3 -3 -20 -20 -3").stdout.lines()[3..]
     expect rows.map(row => "{row.words().list()[1]}") == ["300.000", "300.000", "-", "-", "300.000"]
   })
@@ -70,7 +82,7 @@ test "a temperature past a table is refused, and the others are still answered" 
              -13.000  450.000     150.000       75.00
 
     """
-  with_tables(() => {
+  with_tables(simple_tables, () => {
     expect freeze("--water 600 --sugar 150 1 --salt 15 -13.001 -13") == CommandResult {
       ..stopped(1, "refused 1 temperature past the end of a table"),
       stdout: expected,
@@ -80,7 +92,7 @@ test "a temperature past a table is refused, and the others are still answered" 
 
 test "a mix that starts outside a table gets no curve" with scenarios {
   start = "the mix starts outside the"
-  with_tables(() => {
+  with_tables(simple_tables, () => {
     expect freeze("--water 100 --sugar 150 2 5") == stopped(
       1,
       "{start} sugar table: it has 300 g of sugar equivalent per 100 g of water, and the table covers 0 to 200",
@@ -94,7 +106,7 @@ test "a mix that starts outside a table gets no curve" with scenarios {
 
 test "a mix that starts below a table's first row gets no curve" with scenarios {
   start = "the mix starts outside the"
-  with_tables(() => {
+  with_tables(simple_tables, () => {
     write_file("sugar.csv", "concentration,drop\n12.5,0.7\n200,16\n")
     write_file("salt.csv", "concentration,drop\n0.5,0.3\n10,6\n")
     expect freeze("--water 600 --sugar 20 2 --salt 3 -5") == stopped(
@@ -109,7 +121,7 @@ test "a mix that starts below a table's first row gets no curve" with scenarios 
 }
 
 test "a mix that's barely past a table's end isn't said to be at it" with scenarios {
-  with_tables(() => {
+  with_tables(simple_tables, () => {
     // It has 200.0000003 g, which is written as the table's last concentration.
     expect freeze("--water 300 --sugar 600 1 --sugar 0.001 0.001 -5") == stopped(
       1,
@@ -119,7 +131,7 @@ test "a mix that's barely past a table's end isn't said to be at it" with scenar
 }
 
 test "an impossible amount is refused" with scenarios {
-  with_tables(() => {
+  with_tables(simple_tables, () => {
     expect freeze("--water 0 -5") == stopped(2, "--water has to be more than 0 (see --help)")
     expect freeze("--water 9 --salt -1 -5") == stopped(2, "--salt: can't be negative (see --help)")
     expect freeze("--water 9 --sugar 1 -5 -9")
@@ -130,7 +142,7 @@ test "an impossible amount is refused" with scenarios {
 }
 
 test "a table that can't be used is named" with scenarios {
-  with_tables(() => {
+  with_tables(simple_tables, () => {
     expect run_command("--water 9 --sugar-table none.csv --salt-table salt.csv -5")
       == stopped(2, "none.csv: no such file or folder")
     write_file("salt.csv", "concentration,drop\n0,0\n")
@@ -142,14 +154,14 @@ test "a table's other columns needn't be UTF-8" with scenarios {
   // As Excel on Windows saves °C, crème and café.
   latin_1: List<u8> = "concentration,°C,drop,note\r\n0,crème,0,\r\n50,café,3,café\r\n".char_list()
     .map(c => u8(Int(c)))
-  with_tables(() => {
+  with_tables(simple_tables, () => {
     write_file("sugar.csv", latin_1)
     expect last_row(freeze("--water 600 --sugar 150 1 -3")) == "-3.000 300.000 300.000 50.00"
   })
 }
 
 test "a byte that isn't UTF-8 is never dropped from a number" with scenarios {
-  with_tables(() => {
+  with_tables(simple_tables, () => {
     write_file("sugar.csv", concat(["concentration,drop\n0,0\n200,1", [0xb7], "6\n"]))
     expect freeze("--water 9 -5")
       == stopped(2, "sugar.csv: drop: must be a number with at most 6 decimal places, on line 3")
@@ -159,7 +171,7 @@ test "a byte that isn't UTF-8 is never dropped from a number" with scenarios {
 test "a table in UTF-16 is refused for its encoding" with scenarios {
   var utf_16: List<u8> = [0xff, 0xfe]
   for byte in "concentration,drop\n0,0\n200,16\n".bytes { utf_16.put_le16(byte) }
-  with_tables(() => {
+  with_tables(simple_tables, () => {
     write_file("sugar.csv", utf_16)
     expect freeze("--water 9 -5") == stopped(2, "sugar.csv: it isn't UTF-8 text")
   })
@@ -178,7 +190,7 @@ test "a table whose ditto marks would hide some rows is refused" with scenarios 
     75,5.1,"
     100,7.2,"
     """
-  with_tables(() => {
+  with_tables(simple_tables, () => {
     write_file("sugar.csv", dittoed)
     expect freeze("--water 600 --sugar 150 1 -3.2") == open_quote_refusal("sugar.csv", 3)
   })
@@ -189,14 +201,14 @@ test "ditto marks beside a faulty row are refused too" with scenarios {
     ("concentration,source,drop\n0,Lab,0\n25,Lab,1.5\n40,\",\n50,\",3.2\n75,Book,5.1\n", 4),
     ("concentration,drop,source\n0,0,Lab\n25,1.5,\"\n50,3.2*,\"\n75,5.1,Book\n", 3),
   )
-  with_example_tables(() => {
+  with_tables(example_tables, () => {
     write_file("sugar.csv", dittoed)
     expect freeze("--water 630 --sugar 185 1 --salt 3 -5") == open_quote_refusal("sugar.csv", line)
   })
 }
 
 test "a real note of two lines is refused, since it can't be told from ditto marks" with scenarios {
-  with_example_tables(() => {
+  with_tables(example_tables, () => {
     write_file(
       "salt.csv",
       "concentration,drop,note\n0,0,\n2,1.2,\"our lab,\nin June\"\n5,2.9,\n10,6,\n",
@@ -224,7 +236,7 @@ test "quoted cells that close on their own line are read" with scenarios {
               -5.000  346.786     283.214       55.05
 
     """
-  with_example_tables(() => {
+  with_tables(example_tables, () => {
     write_file("sugar.csv", sugar.join("\n"))
     expect freeze("--water 630 --sugar 185 1 --salt 3 --aim 72 -0.001 1.9 4 0 -5")
       == CommandResult { stdout: expected }
@@ -233,7 +245,7 @@ test "quoted cells that close on their own line are read" with scenarios {
 
 test "output that can't be written ends with 3, even if a temperature was refused" with scenarios {
   asked = each("-5", "-5 -40", "--help")
-  with_tables(() => {
+  with_tables(simple_tables, () => {
     process =
       start_command("--sugar-table sugar.csv --salt-table salt.csv --water 9 --salt 0.1 {asked}")
     process.close_output()
@@ -241,13 +253,6 @@ test "output that can't be written ends with 3, even if a temperature was refuse
     expect process.stderr()
       == "freezing-curve: the output is incomplete: \"standard output\": it's closed\n"
   })
-}
-
-// The same tables as in example/.
-fn with_example_tables(scene: fn()) {
-  sugar = "concentration,drop\n0,0\n25,1.5\n50,3.2\n75,5.1\n100,7.2\n150,11.4\n200,15.6\n"
-  salt = "concentration,drop\n0,0\n2,1.2\n5,2.9\n10,6\n"
-  scenarios.run(main, autostart: false, files: [("sugar.csv", sugar), ("salt.csv", salt)], scene)
 }
 
 test "water and salt that are given in parts add up" with scenarios {
@@ -265,7 +270,7 @@ test "water and salt that are given in parts add up" with scenarios {
              -12.000  433.940     186.060       69.99
 
     """
-  with_example_tables(() => {
+  with_tables(example_tables, () => {
     expect freeze("{caramel} -3 -5 -12") == CommandResult { stdout: expected }
   })
 }
@@ -279,7 +284,7 @@ test "it's the total that has to stay inside the tables" with scenarios {
              -13.201        -           -           -  refused: below -13.200 °C the salt is past its table's end, 10 g per 100 g of water
 
     """
-  with_example_tables(() => {
+  with_tables(example_tables, () => {
     expect freeze("--water 300 --water 300 --sugar 150 1 --salt 5 --salt 5 --salt 5 -13.2 -13.201")
       == CommandResult {
         ..stopped(1, "refused 1 temperature past the end of a table"),
@@ -294,7 +299,7 @@ test "it's the total that has to stay inside the tables" with scenarios {
 }
 
 test "each amount is checked, and so is each total" with scenarios {
-  with_example_tables(() => {
+  with_tables(example_tables, () => {
     expect freeze("--water 620 --sugar 130 1 --salt -3 --salt 4 -5")
       == stopped(2, "--salt: can't be negative (see --help)")
     expect freeze("--water 0.0005 --water 620 -5")
@@ -317,13 +322,13 @@ fn too_large_refusal(name: Str) -> CommandResult {
 
 test "an amount that's too large isn't said to have too many decimal places" with scenarios {
   grams = each("1e30", "9223372036854775.808", "1e1000")
-  with_example_tables(() => {
+  with_tables(example_tables, () => {
     expect freeze("--water {grams} -5") == too_large_refusal("--water")
   })
 }
 
 test "a number that just fits isn't too large, and nor is a word" with scenarios {
-  with_tables(() => {
+  with_tables(simple_tables, () => {
     expect freeze("--water 9 --sugar 0 9223372036854.775807 -9223372036854775.808").exit_code == 0
     expect freeze("--water 9 --sugar 0 9223372036854.775808 -5") == too_large_refusal("--sugar")
     expect freeze("--water 9 -- -9223372036854775.809") == too_large_refusal("TEMPERATURE")
@@ -335,7 +340,7 @@ test "a number that just fits isn't too large, and nor is a word" with scenarios
 }
 
 test "a huge number with the wrong sign is refused for its sign" with scenarios {
-  with_tables(() => {
+  with_tables(simple_tables, () => {
     expect freeze("--water -1e30 -5") == stopped(2, "--water: can't be negative (see --help)")
     expect freeze("--water 9 --aim 72 1e30 1") == warm_aim_refusal()
   })
@@ -344,7 +349,7 @@ test "a huge number with the wrong sign is refused for its sign" with scenarios 
 test "a table can't be given twice, even as the same file" with scenarios {
   option = each("--sugar-table", "--salt-table")
   file = each("sugar.csv", "salt.csv")
-  with_example_tables(() => {
+  with_tables(example_tables, () => {
     expect freeze("--water 620 --sugar 130 1 {option} {file} -5")
       == stopped(2, "{option} was given twice (see --help)")
   })
@@ -353,7 +358,7 @@ test "a table can't be given twice, even as the same file" with scenarios {
 test "a factor of 0 is refused, since it may be a temperature" with scenarios {
   grams = each("185", "0")
   zero = each("0", "0.0", "-0", "+.0", "0.0000000", "0e3", "0E-9")
-  with_example_tables(() => {
+  with_tables(example_tables, () => {
     expect freeze("--water 630 --sugar {grams} {zero} -3 -5")
       == stopped(2, "--sugar: a factor has to be more than 0. Was it left out? (see --help)")
   })
@@ -369,7 +374,7 @@ test "a sugar may weigh 0 g, and have any factor above 0" with scenarios {
               -5.000  378.929     251.071       60.15
 
     """
-  with_example_tables(() => {
+  with_tables(example_tables, () => {
     expect freeze("--water 630 --sugar 185 1 --sugar 0 1.9 --sugar 40 0.000001 0 -3 -5")
       == CommandResult { stdout: expected }
   })
@@ -377,7 +382,7 @@ test "a sugar may weigh 0 g, and have any factor above 0" with scenarios {
 
 test "a number that's left over is a temperature, and one that follows a sugar's grams is its factor"
     with scenarios {
-  with_example_tables(() => {
+  with_tables(example_tables, () => {
     expect last_row(freeze("--water 630 --salt 4 6")) == "6.000 0.000 630.000 0.00"
     expect freeze("--water 630 --sugar 185 4 -3") == freeze("--water 630 --sugar 740 1 -3")
   })
@@ -390,7 +395,7 @@ fn same_tables_refusal() -> CommandResult {
 test "one table is refused as both, in one file or two, whatever the mix" with scenarios {
   salt_file = each("sugar.csv", "./sugar.csv", "copy.csv")
   mix = each("--sugar 185 1 --salt 6", "--sugar 185 1", "", "--sugar 9000 1")
-  with_example_tables(() => {
+  with_tables(example_tables, () => {
     write_file(
       "copy.csv",
       "drop,note,concentration\n0.0,copy,0\n1.50,,25\n3.20,,50\n5.10,,75\n7.20,,100\n11.40,,150\n15.60,,200.0\n",
@@ -409,7 +414,7 @@ test "tables that differ in one number, or by one row, are accepted" with scenar
               -3.000  225.625     404.375       35.81
 
     """
-  with_example_tables(() => {
+  with_tables(example_tables, () => {
     write_file(
       "salt.csv",
       "concentration,drop\n0,0\n25,1.5\n50,3.2\n75,5.1\n100,7.2\n150,11.4\n{end}",
@@ -421,7 +426,7 @@ test "tables that differ in one number, or by one row, are accepted" with scenar
 test "a table with a drop at concentration 0 is refused, whatever the mix" with scenarios {
   file = each("salt.csv", "sugar.csv")
   mix = each("--sugar 185 1", "--sugar 9000 1 --salt 900")
-  with_example_tables(() => {
+  with_tables(example_tables, () => {
     write_file("{file}", "concentration,drop\n0,0.5\n2,1.2\n5,2.9\n10,6\n")
     expect freeze("--water 630 {mix} -3") == stopped(
       2,
@@ -443,7 +448,7 @@ fn expect_salted_curve(printed: CommandResult) {
 }
 
 test "a table that starts above concentration 0 may start with a drop" with scenarios {
-  with_example_tables(() => {
+  with_tables(example_tables, () => {
     write_file("salt.csv", "concentration,drop\n0.5,0.3\n2,1.2\n5,2.9\n10,6\n")
     expect_salted_curve(freeze("--water 630 --sugar 185 1 --salt 6 -3 -5"))
   })
@@ -460,7 +465,7 @@ test "a table in scientific format gives the same curve" with scenarios {
     1.50E+02,1.14E+01
     2e2,1.56E+01
     """
-  with_example_tables(() => {
+  with_tables(example_tables, () => {
     write_file("sugar.csv", sugar)
     expect_salted_curve(freeze("--water 630 --sugar 185 1 --salt 6 -3 -5"))
   })
@@ -468,7 +473,7 @@ test "a table in scientific format gives the same curve" with scenarios {
 
 test "a number that's too large for a table is refused as that, whatever the mix" with scenarios {
   mix = each("--sugar 185 1", "--salt 900")
-  with_example_tables(() => {
+  with_tables(example_tables, () => {
     write_file("sugar.csv", "concentration,drop\n0,0\n9223372036854.775808,15.6\n")
     expect freeze("--water 630 {mix} -3") == stopped(
       2,
@@ -478,7 +483,7 @@ test "a number that's too large for a table is refused as that, whatever the mix
 }
 
 test "the help says which options add up" with scenarios {
-  with_tables(() => {
+  with_tables(simple_tables, () => {
     lines = run_command("--help").stdout.lines()
     expect lines.filter(line => line.contains("add up")).map(line => "{line.words().list()[0]}")
       == ["--water", "--sugar", "--salt"]
@@ -497,7 +502,7 @@ test "--frozen rows follow the temperatures, and one that's refused keeps its ro
               -4.435  315.005     314.995       50.00
 
     """
-  with_example_tables(() => {
+  with_tables(example_tables, () => {
     expect freeze("--water 630 --sugar 185 1 --salt 3 --frozen 72 --frozen 90 -14 --frozen 50 -3")
       == CommandResult {
         ..stopped(1, "refused 1 --frozen share past the end of a table"),
@@ -507,14 +512,14 @@ test "--frozen rows follow the temperatures, and one that's refused keeps its ro
 }
 
 test "refused temperatures and shares are counted separately" with scenarios {
-  with_tables(() => {
+  with_tables(simple_tables, () => {
     expect freeze("--water 600 --sugar 150 1 --frozen 90 --frozen 90 -20").stderr
       == "freezing-curve: refused 1 temperature and 2 --frozen shares past the end of a table\n"
   })
 }
 
 test "a temperature is needed only if nothing else is asked for" with scenarios {
-  with_tables(() => {
+  with_tables(simple_tables, () => {
     expect last_row(freeze("--water 600 --frozen 50")) == "-0.001 600.000 0.000 100.00"
     expect freeze("--water 600")
       == stopped(2, "too few arguments for TEMPERATURE...: expected at least 1 (see --help)")
@@ -532,7 +537,7 @@ test "an aim says what to add, and then gives the report for the sweeter mix" wi
              {temperature}  453.600     176.400       72.00
 
     """
-  with_example_tables(() => {
+  with_tables(example_tables, () => {
     expect freeze("--water 630 --sugar 185 1 --salt 3 --aim 72 {temperature} 1.90")
       == CommandResult { stdout: expected }
   })
@@ -550,7 +555,7 @@ test "the aim's row comes first, and every row is for the sweeter mix" with scen
               -7.367  300.012     299.988       50.00
 
     """
-  with_example_tables(() => {
+  with_tables(example_tables, () => {
     expect freeze("--water 600 --sugar 60 1 --salt 15 --frozen 50 -5 --aim 75 -16 1 -22")
       == CommandResult {
         ..stopped(1, "refused 1 temperature past the end of a table"),
@@ -570,7 +575,7 @@ test "an aim may add nothing" with scenarios {
               -1.501    0.353     599.647        0.06
 
     """
-  with_example_tables(() => {
+  with_tables(example_tables, () => {
     expect freeze("--water 600 --sugar 150 1 --aim 75 -7.2 1.9 --frozen 50 --frozen 0.01")
       == CommandResult { stdout: expected }
     expect freeze("--water 600 --sugar 150 1 --aim 75 -1 100").stdout.lines()[0]
@@ -586,14 +591,14 @@ test "an aim at 0 °C or above is a bad option, whatever the mix" with scenarios
   aimed =
     each("72 14", "96 0", "72 -0", "72 0.001", "72 14.0001", "72 +1.4e1", "72 9223372036854775.807")
   mix = each("--sugar 185 1 --salt 3", "", "--sugar 9000 1")
-  with_example_tables(() => {
+  with_tables(example_tables, () => {
     expect freeze("--water 630 {mix} --aim {aimed} 1.9") == warm_aim_refusal()
     expect freeze("--water 630 {mix} --aim {aimed} 1.9 --scale 5 -5") == warm_aim_refusal()
   })
 }
 
 test "a refused aim prints only the reason" with scenarios {
-  with_example_tables(() => {
+  with_tables(example_tables, () => {
     expect freeze("--water 630 --sugar 185 1 --salt 3 --aim 72 -16.7 1.9 -5")
       == stopped(1, "--aim is refused: the sugar table ends too soon, at 200 g per 100 g of water")
     expect freeze("--water 600 --sugar 60 1 --salt 15 --aim 75.01 -16 1")
@@ -604,7 +609,7 @@ test "a refused aim prints only the reason" with scenarios {
 }
 
 test "an aim doesn't rescue a mix that starts below the sugar's table" with scenarios {
-  with_tables(() => {
+  with_tables(simple_tables, () => {
     write_file("sugar.csv", "concentration,drop\n12.5,0.7\n200,16\n")
     expect freeze("--water 600 --aim 50 -5 1") == stopped(
       1,
@@ -623,7 +628,7 @@ test "an aim, a share or a scale that's cut short is named, whatever follows it"
     "--salt-table salt.csv",
   ]
   options.insert(at, short)
-  with_tables(() => {
+  with_tables(simple_tables, () => {
     printed = run_command(options.join(" "))
     expect printed.exit_code == 2 and printed.stdout == ""
     expect printed.stderr.starts_with("freezing-curve: {short.cut(' ').0.cut('=').0}")
@@ -634,7 +639,7 @@ const sugar_needs = "--sugar needs two values after it: GRAMS FACTOR"
 const aim_needs = "--aim needs three values after it: PERCENT TEMPERATURE FACTOR"
 
 test "a forgotten factor isn't blamed on the next option" with scenarios {
-  with_example_tables(() => {
+  with_tables(example_tables, () => {
     expect freeze("--sugar 185 --water 630 -5") == stopped(2, "{sugar_needs} (see --help)")
   })
 }
@@ -652,7 +657,7 @@ test "whichever option stands in place of one of several values, the one that's 
   optional = [
     "--sugar 20 1.9", "--salt 3", "--frozen 50", "--aim 72 -14 1", "--scale 5", "--help", "-h",
   ]
-  with_tables(() => {
+  with_tables(simple_tables, () => {
     for next in needed[..] + optional {
       others = needed.filter(option => option != next).join(" ")
       refusal = stopped(2, "{needs} (see --help)")
@@ -672,7 +677,7 @@ test "with a scale, the whole report is for the amount that can be weighed" with
               -7.320  315.021     314.979       50.00
 
     """
-  with_example_tables(() => {
+  with_tables(example_tables, () => {
     expect freeze("--water 630 --sugar 185 1 --salt 3 --aim 72 -14 1.9 --scale 0.5 --frozen 50")
       == CommandResult { stdout: expected }
   })
@@ -690,7 +695,7 @@ test "the amounts that are listed aren't rounded to the scale" with scenarios {
              -12.000  42671.909   20340.591       67.72
 
     """
-  with_example_tables(() => {
+  with_tables(example_tables, () => {
     expect freeze("--scale 50 {batch} --aim 72 -14 1.9 -6 -12")
       == CommandResult { stdout: expected }
   })
@@ -707,7 +712,7 @@ test "a refused row gives the limit for the mix with the rounded amount" with sc
              -18.000        -           -           -  refused: below -16.800 °C the sugar is past its table's end, 200 g per 100 g of water
 
     """
-  with_example_tables(() => {
+  with_tables(example_tables, () => {
     expect freeze("--water 630 --sugar 185 1 --salt 3 --scale 5 --aim 72 -14 1 -6 -18")
       == CommandResult {
         ..stopped(1, "refused 1 temperature past the end of a table"),
@@ -719,7 +724,7 @@ test "a refused row gives the limit for the mix with the rounded amount" with sc
 test "a scale changes nothing if the amount is already a whole number of its steps" with scenarios {
   (aimed, step, grams) = each(("72 -14 1.9", "0.001", "59.353"), ("85 -14 1", "5", "0.000"))
   options = "--water 630 --sugar 185 1 --salt 3 --aim {aimed}"
-  with_example_tables(() => {
+  with_tables(example_tables, () => {
     printed = freeze("{options} --scale {step}")
     expect printed == freeze(options) and printed.stdout.starts_with("Add {grams} g ")
   })
@@ -733,7 +738,7 @@ test "an aim is refused if no whole number of steps will do, and gives the amoun
     with scenarios {
   // With 100 g the temperature is refused, and with 1000 g the mix is.
   step = each("50", "1e3")
-  with_example_tables(() => {
+  with_tables(example_tables, () => {
     expect freeze("--water 630 --sugar 185 1 --salt 3 --aim 72 -16.6 1.9 --scale {step} -5")
       == scale_refusal("the sugar table ends too soon, at 200 g per 100 g of water", "88.090")
     expect freeze("--water 9e15 --aim 50 -3.2 0.3 --scale 5e15")
@@ -748,7 +753,7 @@ test "an aim that's refused either way says nothing of its scale" with scenarios
     "--water 9e15 --aim 50 -3 0.000001",
   )
   step = each("0.001", "50", "5e15")
-  with_example_tables(() => {
+  with_tables(example_tables, () => {
     printed = freeze("{options} --scale {step}")
     expect printed == freeze(options) and printed.exit_code == 1
     expect not printed.stderr.contains("--scale")
@@ -757,7 +762,7 @@ test "an aim that's refused either way says nothing of its scale" with scenarios
 
 test "a scale needs an aim, even if nothing else is asked for" with scenarios {
   asked = each("-14", "--frozen 50", "")
-  with_tables(() => {
+  with_tables(simple_tables, () => {
     expect freeze("--water 630 --sugar 185 1 --salt 3 --scale 0.5 {asked}")
       == stopped(2, "--scale can only be given with --aim (see --help)")
   })
@@ -765,7 +770,7 @@ test "a scale needs an aim, even if nothing else is asked for" with scenarios {
 
 test "a scale has one step, which is more than 0" with scenarios {
   options = "--water 630 --sugar 185 1 --salt 3 --aim 72 -14 1.9"
-  with_tables(() => {
+  with_tables(simple_tables, () => {
     expect freeze("{options} --scale 0")
       == stopped(2, "--scale: a step has to be more than 0 (see --help)")
     expect freeze("{options} --scale 0.5 --scale 0.5")
@@ -774,7 +779,7 @@ test "a scale has one step, which is more than 0" with scenarios {
 }
 
 test "the help has --frozen, --aim and --scale" with scenarios {
-  with_tables(() => {
+  with_tables(simple_tables, () => {
     help = run_command("--help").stdout
     expect help.contains("--frozen PERCENT ") and help.contains("--aim PERCENT TEMPERATURE FACTOR")
     expect help.contains("--scale GRAMS ")
@@ -797,13 +802,13 @@ test "the help is printed in full" with scenarios {
       -h, --help
 
     """
-  with_tables(() => {
+  with_tables(simple_tables, () => {
     expect run_command("--help") == CommandResult { stdout: expected }
   })
 }
 
 test "usage.stet knows the numbers that the help gives for each option" with scenarios {
-  with_tables(() => {
+  with_tables(simple_tables, () => {
     for line in run_command("--help").stdout.lines().filter(line => line.starts_with("  --")) {
       words = line.trim().cut_text("  ").0.words().list()
       numbers = words[1..].filter(word => word != "PATH")
@@ -823,7 +828,7 @@ test "plain water has no ice at 0 °C, and is all ice just below it" with scenar
               -0.001  500.000       0.000      100.00
 
     """
-  with_example_tables(() => {
+  with_tables(example_tables, () => {
     expect freeze("--water 500 0 -0.001 -40 --frozen 99.99") == CommandResult { stdout: expected }
   })
 }
@@ -839,7 +844,7 @@ test "a flat stretch gives the least ice, and all of it freezes just below" with
               -1.001  180.005      19.995       90.00
 
     """
-  with_example_tables(() => {
+  with_tables(example_tables, () => {
     write_file("sugar.csv", "concentration,drop\n0,0\n10,1\n50,1\n100,5\n")
     expect freeze("--water 200 --sugar 10 1 -1 -1.001 -1 --frozen 70")
       == CommandResult { stdout: expected }
@@ -847,7 +852,7 @@ test "a flat stretch gives the least ice, and all of it freezes just below" with
 }
 
 test "a mix with no salt is outside a salt table that starts above 0" with scenarios {
-  with_example_tables(() => {
+  with_tables(example_tables, () => {
     write_file("salt.csv", "concentration,drop\n0.5,0.3\n2,1.2\n5,2.9\n10,6\n")
     expect freeze("--water 630 --sugar 185 1 -5") == stopped(
       1,
@@ -866,7 +871,7 @@ test "every refused row names the sugar if both tables end together" with scenar
                    -        -           -       87.51  refused: below -21.600 °C the sugar is past its table's end, 200 g per 100 g of water
 
     """
-  with_example_tables(() => {
+  with_tables(example_tables, () => {
     expect freeze("--water 600 --sugar 150 1 --salt 7.5 -21.6 -21.601 --frozen 87.51")
       == CommandResult {
         ..stopped(1, "refused 1 temperature and 1 --frozen share past the end of a table"),
@@ -884,7 +889,7 @@ test "a half rounds up for two sugars too, one of them with a factor of six plac
               -2.520    1.000     799.000        0.13
 
     """
-  with_example_tables(() => {
+  with_tables(example_tables, () => {
     expect freeze("--water 800 --sugar 200 1 --sugar 100 1.195998 -2.52")
       == CommandResult { stdout: expected }
   })
@@ -899,7 +904,7 @@ test "a table may have blank rows, spaces, notes and CR endings all at once" wit
               -5.000  346.786     283.214       55.05
 
     """
-  with_example_tables(() => {
+  with_tables(example_tables, () => {
     write_file("sugar.csv", sugar)
     expect freeze("--water 630 --sugar 185 1 --salt 3 -5") == CommandResult { stdout: expected }
   })
@@ -907,7 +912,7 @@ test "a table may have blank rows, spaces, notes and CR endings all at once" wit
 
 test "a table that ends too soon is named, even if the scale makes the amount too large"
     with scenarios {
-  with_example_tables(() => {
+  with_tables(example_tables, () => {
     expect freeze("--water 9e15 --salt 4.5e13 --aim 50 -16.2 1.3 --scale 5e15")
       == stopped(1, "--aim is refused: the sugar table ends too soon, at 200 g per 100 g of water")
   })
@@ -916,7 +921,7 @@ test "a table that ends too soon is named, even if the scale makes the amount to
 test "a long exponent is blamed on decimal places, as is a number that's both huge and too fine"
     with scenarios {
   grams = each("", "-") + each("1e0001", "99999999999999999999.0001")
-  with_tables(() => {
+  with_tables(simple_tables, () => {
     expect freeze("--water {grams} -5")
       == stopped(2, "--water has to be a number with at most 3 decimal places (see --help)")
   })
@@ -947,6 +952,10 @@ fn Shape.rows(self) -> List<(F64, F64)> {
 
 fn as_csv(rows: [(F64, F64)]) -> Text {
   "concentration,drop\n" + rows.map(((x, y)) => "{x},{y}\n").join("")
+}
+
+fn tables_of(model: Model) -> Tables {
+  Tables { sugar: as_csv(model.sugar.rows), salt: as_csv(model.salt.rows) }
 }
 
 fn number(word: Str) -> F64 { word.to_float() else panic("the curve has a number here") }
@@ -1005,9 +1014,7 @@ test "the printed curve agrees with a model" (
   mix_options = "--water {water} {sugar_options} --salt {model.salt.grams}"
   asked = temperatures.map(temperature => "{temperature}").join(" ")
 
-  with_tables(() => {
-    write_file("sugar.csv", as_csv(model.sugar.rows))
-    write_file("salt.csv", as_csv(model.salt.rows))
+  with_tables(tables_of(model), () => {
     printed = freeze("{mix_options} {asked}")
     if model.has_one_table() {
       expect printed == same_tables_refusal()
@@ -1053,9 +1060,7 @@ fn with_batch(batch: Batch, scene: fn(Model, Str)) {
   }
 
   options = "--water {batch.water} --sugar {model.sugar.grams} 1 --salt {model.salt.grams}"
-  with_tables(() => {
-    write_file("sugar.csv", as_csv(model.sugar.rows))
-    write_file("salt.csv", as_csv(model.salt.rows))
+  with_tables(tables_of(model), () => {
     if model.has_one_table() {
       expect freeze("{options} --frozen 50 --aim 50 -5 1") == same_tables_refusal()
     } else if model.outside() is not none {
@@ -1095,36 +1100,56 @@ test "a --frozen row is its temperature's, and the warmest with that share" (
   })
 }
 
+type TenthsBelowZero = Int where 1 <= it <= 60
+
+data DrawnAim { share: Hundredths, chill: TenthsBelowZero, factor_tenths: FactorTenths }
+
+fn DrawnAim.percent(self) -> F64 { F64(@share) / 100.0 }
+
+fn DrawnAim.temperature(self) -> F64 { F64(-@chill) / 10.0 }
+
+fn DrawnAim.factor(self) -> F64 { F64(@factor_tenths) / 10.0 }
+
+// The options for this aim, beside a share and another temperature.
+fn DrawnAim.asked(self) -> Text {
+  "--frozen 40 -6 --aim {@percent()} {@temperature()} {@factor()}"
+}
+
+// The options that list this much of the aim's sugar, and ask for just its temperature.
+fn DrawnAim.listed(self, grams: Str) -> Text { "--sugar {grams} {@factor()} {@temperature()}" }
+
+// Expects the advice to add this much, and then the report that listing it gives, which meets the
+// aim.
+fn expect_advised(printed: CommandResult, grams: Str, options: Str, water: Water, aim: DrawnAim) {
+  listed = freeze("{options} {aim.listed(grams)} -6 --frozen 40")
+  advice = "Add {grams} g of sugar with factor {aim.factor()}\n"
+  expect printed == CommandResult { ..listed, stdout: advice + listed.stdout }
+  expect excess_ice(freeze("{options} {aim.listed(grams)}"), water, aim.share) <= 0.0
+}
+
 test "an aim's amount gives the same rows when it's listed, and a milligram less won't do" (
   batch: Batch,
-  share: Hundredths,
-  chill: Width,
-  tenths: FactorTenths,
+  aim: DrawnAim,
 ) with scenarios {
-  (percent, temperature, factor) = (F64(share) / 100.0, F64(-chill) / 10.0, F64(tenths) / 10.0)
   with_batch(batch, (model, options) => {
-    printed = freeze("{options} --frozen 40 -6 --aim {percent} {temperature} {factor}")
+    printed = freeze("{options} {aim.asked()}")
     if printed.stdout == "" {
-      short = if model.salt_reaches(percent) { model.sugar } else { model.salt }
+      named = if model.salt_reaches(aim.percent()) { model.sugar } else { model.salt }
       expect printed == stopped(
         1,
-        "--aim is refused: the {short.name} table ends too soon, at {short.last_concentration()} g per 100 g of water",
+        "--aim is refused: the {named.name} table ends too soon, at {named.last_concentration()} g per 100 g of water",
       )
       return
     }
 
-    expect model.salt_reaches(percent)
+    expect model.salt_reaches(aim.percent())
     grams = printed.stdout.words().list()[1]
-    listed = freeze("{options} --sugar {grams} {factor} {temperature} -6 --frozen 40")
-    advice = "Add {grams} g of sugar with factor {factor}\n"
-    expect printed == CommandResult { ..listed, stdout: advice + listed.stdout }
-    expect_row(listed.stdout.lines()[3], model.with_sugar(number(grams) * factor), temperature)
-    alone = freeze("{options} --sugar {grams} {factor} {temperature}")
-    expect excess_ice(alone, batch.water, share) <= 0.0
+    expect_advised(printed, grams, options, batch.water, aim)
+    sweeter = model.with_sugar(number(grams) * aim.factor())
+    expect_row(printed.stdout.lines()[4], sweeter, aim.temperature())
     if number(grams) > 0.0 {
-      less =
-        freeze("{options} --sugar {(number(grams) - 0.001).to_fixed(3)} {factor} {temperature}")
-      expect last_row(less).contains("refused") or excess_ice(less, batch.water, share) > 0.0
+      less = freeze("{options} {aim.listed((number(grams) - 0.001).to_fixed(3))}")
+      expect last_row(less).contains("refused") or excess_ice(less, batch.water, aim.share) > 0.0
     }
   })
 }
@@ -1133,16 +1158,12 @@ type StepMilligrams = Int where 1 <= it <= 500_000
 
 test "a scale gives the report that rounding by hand would, or else refuses the aim" (
   batch: Batch,
-  share: Hundredths,
-  chill: Width,
-  tenths: FactorTenths,
+  aim: DrawnAim,
   step: StepMilligrams,
 ) with scenarios {
-  (percent, temperature, factor) = (F64(share) / 100.0, F64(-chill) / 10.0, F64(tenths) / 10.0)
   with_batch(batch, (model, options) => {
-    aimed = "{options} --frozen 40 -6 --aim {percent} {temperature} {factor}"
-    unrounded = freeze(aimed)
-    printed = freeze("--scale {as_grams(step)} {aimed}")
+    unrounded = freeze("{options} {aim.asked()}")
+    printed = freeze("--scale {as_grams(step)} {options} {aim.asked()}")
     if unrounded.stdout == "" {
       expect printed == unrounded
       return
@@ -1151,8 +1172,7 @@ test "a scale gives the report that rounding by hand would, or else refuses the 
     advised = unrounded.stdout.words().list()[1]
     least = (number(advised) * 1000.0).round()
     grams = ((least / F64(step)).ceil() * F64(step) / 1000.0).to_fixed(3)
-    alone = freeze("{options} --sugar {grams} {factor} {temperature}")
-    if alone.exit_code == 1 {
+    if freeze("{options} {aim.listed(grams)}").exit_code == 1 {
       expect printed == scale_refusal(
         "the sugar table ends too soon, at {model.sugar.last_concentration()} g per 100 g of water",
         advised,
@@ -1160,10 +1180,7 @@ test "a scale gives the report that rounding by hand would, or else refuses the 
       return
     }
 
-    listed = freeze("{options} --sugar {grams} {factor} {temperature} -6 --frozen 40")
-    advice = "Add {grams} g of sugar with factor {factor}\n"
-    expect printed == CommandResult { ..listed, stdout: advice + listed.stdout }
-    expect excess_ice(alone, batch.water, share) <= 0.0
+    expect_advised(printed, grams, options, batch.water, aim)
   })
 }
 
@@ -1208,7 +1225,7 @@ test "however a mix is split and ordered, the answer is that for its totals" (
     }
   }
 
-  with_tables(() => {
+  with_tables(simple_tables, () => {
     printed = freeze_shuffled(more.map(added => added.option()) + ["--water {first_water}"], seed)
     expect printed == freeze("--water {as_grams(water)} {sugars}--salt {as_grams(salt)} -1 -5 -12")
     expect printed.exit_code != 2
@@ -1262,7 +1279,7 @@ test "a bad option is refused wherever it stands" (bad: BadOption, more: List<Ad
     with scenarios {
   options =
     more.map(added => added.option()) + ["--water 600", "--salt 0.001", "{bad.option} {bad.value}"]
-  with_tables(() => {
+  with_tables(simple_tables, () => {
     printed = freeze_shuffled(options, seed)
     expect printed.exit_code == 2 and printed.stdout == ""
     expect printed.stderr.words().list()[1].trim_suffix(":") == bad.option
@@ -1300,7 +1317,7 @@ test "a number is refused for its size or its decimal places, whichever is at fa
   // One more than the largest still fits if it's negative.
   huge = style.write("{i128(Int.max_value()) + 2 + i128(units)}", slot.places - zeros)
   fine = style.write("{units}1", slot.places + 1 + zeros)
-  with_tables(() => {
+  with_tables(simple_tables, () => {
     expect slot.freeze_with(huge, seed) == too_large_refusal(slot.name)
     expect slot.freeze_with(fine, seed) == stopped(
       2,
