@@ -1,41 +1,17 @@
 // These tests run the real main on a simulated machine.
 import random
 import server/scenarios { CommandResult, run_command, start_command, write_file }
+import ./end_to_end/command {
+  as_grams, example_tables, freeze, last_row, number, same_tables_refusal, simple_tables, stopped,
+  with_tables,
+}
+import ./end_to_end/drawn_mix {
+  Batch, FactorTenths, Hundredths, Shape, Small, Water, as_celsius, excess_ice, expect_row,
+  expected_outside, expected_refusal, tables_of, with_batch,
+}
 import ./model { Dissolved, Model }
 import ./spelling { Spelling, Zeros }
 import ./usage
-
-// The text of sugar.csv and salt.csv.
-data Tables { sugar: Text, salt: Text }
-
-// Their answers are easy to work out by hand.
-const simple_tables = Tables {
-  sugar: "concentration,drop\n0,0\n50,3\n100,7\n200,16\n",
-  salt: "concentration,drop\n0,0\n10,6\n",
-}
-
-// The same tables as in example/.
-const example_tables = Tables {
-  sugar: "concentration,drop\n0,0\n25,1.5\n50,3.2\n75,5.1\n100,7.2\n150,11.4\n200,15.6\n",
-  salt: "concentration,drop\n0,0\n2,1.2\n5,2.9\n10,6\n",
-}
-
-fn with_tables(tables: Tables, scene: fn()) {
-  scenarios.run(
-    main,
-    autostart: false,
-    files: [("sugar.csv", tables.sugar), ("salt.csv", tables.salt)],
-    scene,
-  )
-}
-
-fn freeze(arguments: Str) -> CommandResult {
-  run_command("--sugar-table sugar.csv --salt-table salt.csv {arguments}")
-}
-
-fn stopped(exit_code: u8, message: Str) -> CommandResult {
-  CommandResult { exit_code, stderr: "freezing-curve: {message}\n" }
-}
 
 test "the curve is printed in the order that was asked for" with scenarios {
   expected = """
@@ -51,11 +27,6 @@ test "the curve is printed in the order that was asked for" with scenarios {
     expect freeze("--water 600 --sugar 55 1 --sugar 50 1.9 --salt 3 4 -8.2 -3.6")
       == CommandResult { stdout: expected }
   })
-}
-
-fn last_row(printed: CommandResult) -> Text {
-  line = printed.stdout.lines().last() else panic("a curve was printed")
-  line.words().list().join(" ")
 }
 
 test "half of the percentage's last digit rounds up" with scenarios {
@@ -386,10 +357,6 @@ test "a number that's left over is a temperature, and one that follows a sugar's
     expect last_row(freeze("--water 630 --salt 4 6")) == "6.000 0.000 630.000 0.00"
     expect freeze("--water 630 --sugar 185 4 -3") == freeze("--water 630 --sugar 740 1 -3")
   })
-}
-
-fn same_tables_refusal() -> CommandResult {
-  stopped(2, "--sugar-table and --salt-table have the same rows, but each needs its own table")
 }
 
 test "one table is refused as both, in one file or two, whatever the mix" with scenarios {
@@ -927,73 +894,6 @@ test "a long exponent is blamed on decimal places, as is a number that's both hu
   })
 }
 
-type Water = Int where 1 <= it <= 1000
-type Small = Int where 0 <= it <= 30
-type FactorTenths = Int where 1 <= it <= 30
-type Width = Int where 1 <= it <= 60
-
-type Start = at_zero | late(drop: Small)
-
-// A table that may be flat or steep anywhere. A drop or a rise is in tenths.
-data Shape { start: Start, first: (Width, Small), more: List<(Width, Small)> }
-
-fn Shape.rows(self) -> List<(F64, F64)> {
-  var concentration = 0, tenths = 0
-  if @start is :late(drop) { (concentration, tenths) = (1, drop) }
-  var rows: List<(F64, F64)> = [(F64(concentration), F64(tenths) / 10.0)]
-  for (width, rise) in [@first] + @more {
-    concentration += width
-    tenths += rise
-    rows.push((F64(concentration), F64(tenths) / 10.0))
-  }
-
-  rows
-}
-
-fn as_csv(rows: [(F64, F64)]) -> Text {
-  "concentration,drop\n" + rows.map(((x, y)) => "{x},{y}\n").join("")
-}
-
-fn tables_of(model: Model) -> Tables {
-  Tables { sugar: as_csv(model.sugar.rows), salt: as_csv(model.salt.rows) }
-}
-
-fn number(word: Str) -> F64 { word.to_float() else panic("the curve has a number here") }
-
-// A freezing point, rounded toward warmer.
-fn as_celsius(drop: F64) -> Text {
-  thousandths = (drop * 1000.0 + 1e-8).to_int() else panic("the tables' drops are small")
-  "{mix.Celsius.units(-thousandths)}"
-}
-
-fn expected_refusal(model: Model) -> Text {
-  (first, drop) = model.limit() else panic("a mix that's refused has a limit")
-  "refused: below {as_celsius(drop)} °C the {first.name} is past its table's end, "
-    + "{first.last_concentration()} g per 100 g of water"
-}
-
-fn expected_outside(model: Model) -> Text {
-  solute = model.outside() else panic("a mix with no drop is outside a table")
-  amount = (solute.concentration(model.water) * 1e6 + 1e-4).floor() / 1e6
-  measure = if solute.name == "sugar" { "sugar equivalent" } else { "salt" }
-  "the mix starts outside the {solute.name} table: it has {amount} g of {measure} per 100 g of "
-    + "water, and the table covers {solute.first_concentration()} to {solute.last_concentration()}"
-}
-
-fn expect_row(line: Str, model: Model, temperature: F64) {
-  words = line.words().list()
-  expect number(words[0]) == temperature
-  ice = model.ice(temperature) else {
-    expect words[1..].join(" ") == "- - - {expected_refusal(model)}"
-    return
-  }
-
-  // Half of the last printed digit, and a little for the model's floats.
-  expect (number(words[1]) - ice).abs() < 0.000_500_1
-  expect (number(words[1]) + number(words[2]) - model.water).abs() < 1e-9
-  expect (number(words[3]) - 100.0 * number(words[1]) / model.water).abs() < 0.005_000_1
-}
-
 test "the printed curve agrees with a model" (
   water: Water,
   sugars: [(Small, FactorTenths); 2],
@@ -1040,41 +940,6 @@ test "the printed curve agrees with a model" (
       expect freeze("{mix_options} {(number(coldest) - 0.001).to_fixed(3)}").exit_code == 1
     }
   })
-}
-
-type Hundredths = Int where 1 <= it <= 9999
-
-// A mix with 1 to 2 g of each solute in every 100 g of water, which most drawn tables cover.
-data Batch { water: Water, sugar: Small, salt: Small, sugar_shape: Shape, salt_shape: Shape }
-
-fn Batch.dissolved(self, name: Str, extra: Small, shape: Shape) -> Dissolved {
-  Dissolved { name, grams: F64(@water * (10 + extra / 3)) / 1000.0, rows: shape.rows() }
-}
-
-// Passes on the batch's model and its options, unless it's refused before anything is asked of it.
-fn with_batch(batch: Batch, scene: fn(Model, Str)) {
-  model = Model {
-    water: F64(batch.water),
-    sugar: batch.dissolved("sugar", batch.sugar, batch.sugar_shape),
-    salt: batch.dissolved("salt", batch.salt, batch.salt_shape),
-  }
-
-  options = "--water {batch.water} --sugar {model.sugar.grams} 1 --salt {model.salt.grams}"
-  with_tables(tables_of(model), () => {
-    if model.has_one_table() {
-      expect freeze("{options} --frozen 50 --aim 50 -5 1") == same_tables_refusal()
-    } else if model.outside() is not none {
-      expect freeze("{options} --frozen 50 --aim 50 -5 1") == stopped(1, expected_outside(model))
-    } else {
-      scene(model, options)
-    }
-  })
-}
-
-// Above 0 if the last row has more than this share of the water frozen, and below if it has less.
-fn excess_ice(printed: CommandResult, water: Water, share: Hundredths) -> F64 {
-  milligrams = (number(last_row(printed).words().list()[1]) * 1000.0).round()
-  10.0 * milligrams - F64(share * water)
 }
 
 test "a --frozen row is its temperature's, and the warmest with that share" (
@@ -1191,8 +1056,6 @@ type Added =
   | water(WaterMilligrams)
   | salt(SaltMilligrams)
   | sugar(grams: Small, tenths: FactorTenths)
-
-fn as_grams(milligrams: Int) -> Text { "{milligrams / 1000}.{(milligrams % 1000).zero_pad(3)}" }
 
 fn Added.option(self) -> Text {
   match self {
