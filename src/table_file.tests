@@ -129,6 +129,17 @@ fn expect_refused(cell: Str, reason: Str) {
   expect complaint("{start}1,{cell}\n") == "drop: {reason}, on line 3"
 }
 
+test "a bad cell is refused with its line" {
+  expect_refused("-0.6", "can't be negative")
+  expect_refused("0.1234567", too_fine)
+  expect_refused(each("", " ", `""`), "is empty, but {too_fine}")
+}
+
+test "a decimal comma is refused as a cell too many" {
+  expect complaint("concentration,drop\n0,0\n10,0,6\n")
+    .starts_with("a row has a different number of")
+}
+
 type Digit = Int where 1 <= it <= 9
 
 test "a number that can't be held is refused for its value, however it's written" (
@@ -158,7 +169,6 @@ test "a cell that's only part of a number is refused" {
     each("e1", "1e", "1e+", "1e1.5", "1e1e1", "1 e1", ".", "-", "inf", "nan"),
     too_fine,
   )
-  expect_refused(each("", " ", `""`), "is empty, but {too_fine}")
 }
 
 type Quoting = sound | left_open | stray
@@ -185,8 +195,21 @@ fn Columns.line(self, concentration: Str, drop: Str, note: Note) -> Text {
   )
 }
 
-test "whatever its other columns hold, a table gives all of its rows or is refused" {
+// A table gives all of its rows if each of its lines is good by itself, and is otherwise refused.
+// The text is in each comparison so that a failure shows it.
+fn expect_rows_or_refusal(text: Str, rows: [Row], has_good_lines: Bool) {
+  if has_good_lines {
+    expect (text, parse(text).rows) == (text, rows)
+  } else {
+    expect (text, complaint(text)) != (text, "accepted")
+  }
+}
+
+// The numbers are always good. This varies how many notes a line has, and puts them on every line,
+// including the header and the last.
+test "a table of good numbers is accepted just when all of its notes are soundly quoted" {
   columns = Columns { before: each(0..=1), between: each(0..=1), after: each(0..=3) }
+  has_notes = columns.before + columns.between + columns.after > 0
   rows = [0, 1, 2].map(n => Row { concentration: Millionths(10 * n), drop: Millionths(n) })
   for heading in [Note.empty, :unclosed] {
     for first in Note.all {
@@ -196,10 +219,8 @@ test "whatever its other columns hold, a table gives all of its rows or is refus
             + columns.line("0", "0", first)
             + columns.line("10", "1", second)
             + columns.line("20", "2", third)
-          if [heading, first, second, third].all(note => note.quoting is :sound)
-              or complaint(text) == "accepted" {
-            expect (text, parse(text).rows) == (text, rows)
-          }
+          is_sound = [heading, first, second, third].all(note => note.quoting is :sound)
+          expect_rows_or_refusal(text, rows, is_sound or not has_notes)
         }
       }
     }
@@ -229,7 +250,9 @@ const with_one_note = [
   Columns { before: 0, between: 0, after: 1 },
 ]
 
-test "a table is accepted just when each of its lines is a good row by itself" {
+// Each line has one note. This adds slips to two neighboring rows, which a pair of quotes could
+// otherwise join into one good row.
+test "no note hides a slip in its row" {
   columns = each(with_one_note)
   rows = [0, 1, 2, 3].map(n => Row { concentration: Millionths(10 * n), drop: Millionths(n) })
   slips = [Slip.no_slip, each(Slip.all), each(Slip.all), :no_slip]
@@ -238,11 +261,8 @@ test "a table is accepted just when each of its lines is a good row by itself" {
       notes = [Note.empty, upper, lower, :empty]
       var text = columns.line("concentration", "drop", :empty)
       for i, row in rows { text.add(columns.slipped_line(row, slips[i], notes[i])) }
-      if slips.all(slip => slip is :no_slip) and notes.all(note => note.quoting is :sound) {
-        expect (text, parse(text).rows) == (text, rows)
-      } else {
-        expect (text, complaint(text)) != (text, "accepted")
-      }
+      is_sound = notes.all(note => note.quoting is :sound)
+      expect_rows_or_refusal(text, rows, is_sound and slips.all(slip => slip is :no_slip))
     }
   }
 }
@@ -269,7 +289,7 @@ test "a quote that's left open is named by its own line, whatever is below it" {
   }
 }
 
-test "a note of several lines is refused, even if no line could be a row" {
+test "a quote that's left open is found however many lines later it closes" {
   note = each("runs:\n0.59, 0.61", "runs:\n0.59\n0.61", "see\nSmith, Jones, 2019, table 4")
   expect complaint("concentration,drop,note\n0,0,\n10,0.6,\"{note}\n\"\n") == left_open_on(3)
 }
@@ -308,13 +328,4 @@ test "a blank line above a table changes only the line that its refusal names" (
   at_top = complaint(layout.line(:no_line, left, right))
   expected = if above is :no_line { at_top } else { at_top.replace("line 1", "line 2") }
   expect complaint(layout.line(above, left, right)) == expected
-}
-
-test "a bad cell is refused with its line" {
-  start = "concentration,drop\n0,0\n"
-  expect complaint("{start}10,-0.6\n") == "drop: can't be negative, on line 3"
-  expect complaint("{start}10,0.1234567\n")
-    == "drop: must be a number with at most 6 decimal places, on line 3"
-  expect complaint("{start}10,\n").starts_with("drop: is empty")
-  expect complaint("{start}10,0,6\n").starts_with("a row has a different number of")
 }
