@@ -85,10 +85,17 @@ fn run(request: Request) {
 }
 
 fn main() -> u8 {
+  // What's run is just what the options ask for.
+  claim before run(given) {
+    any command_line.Options.request returned made { identical(given, made) }
+  }
+
   // A refused aim gives an amount just when one is advised without --scale, and gives that one.
   claim before report.refused_aim_text(refused) {
-    any read_mix(given) returned loaded {
-      given.aim is some(asked) and aim.is_unrounded(loaded, asked, refused.unrounded)
+    any command_line.Options.request returned made {
+      any read_mix returned loaded {
+        made.aim is some(asked) and aim.is_unrounded(loaded, asked, refused.unrounded)
+      }
     }
   }
 
