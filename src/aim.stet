@@ -200,7 +200,7 @@ fn add_enough(mix: Mix, aim: Aim, added: Sugar) -> Mix {
     fail ends_too_soon(mix.sugar)
   }
 
-  if curve.point_at(sweeter, aim.temperature) is :past_table(_) {
+  if sweeter.end_passed_at(aim.temperature) is not none {
     proof more_is_refused_too(mix, aim, added, sweeter)
     fail ends_too_soon(mix.sugar)
   }

@@ -83,7 +83,7 @@ pub fn point_at(mix: Mix, temperature: Celsius) -> Point {
   claim is_answer(mix, temperature, result)
   claim if result is :settled(ice, liquid) { ice + liquid == mix.water }
 
-  if mix.table_end() is some(end) and temperature < end.coldest { return :past_table(end) }
+  if mix.end_passed_at(temperature) is some(end) { return :past_table(end) }
   ice = find_ice(mix, temperature)
   :settled(ice: ice, liquid: mix.water - ice)
 }

@@ -60,6 +60,15 @@ pub fn Mix.table_end(self) -> TableEnd? {
   }
 }
 
+// Returns none if the tables cover the mix all the way down to this temperature.
+pub fn Mix.end_passed_at(self, temperature: Celsius) -> TableEnd? {
+  claim (result is not none) == @is_past_tables(temperature)
+  claim if result is some(end) { @ends_at(end) }
+
+  end = try @table_end()
+  if temperature < end.coldest { end } else { none }
+}
+
 // The tables cover the least liquid, and nothing less.
 pub proof fn tables_reach_least_liquid(mix: Mix) {
   spec least = mix.least_liquid()
